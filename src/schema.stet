@@ -1,0 +1,111 @@
+// What a tree's examples look like. This is the one place where outside input is checked, and where
+// the names of labels and categories become positions.
+
+pub data Field { name: Text, kind: Kind }
+pub type Kind = numeric | categorical(List<Text>)
+
+pub fn Field.numeric(name: Str) -> Field { Field { name, kind: :numeric } }
+
+pub fn Field.categorical(name: Str, take categories: List<Text>) -> Field {
+  Field { name, kind: :categorical(categories) }
+}
+
+// One field of an example, as the user gives it.
+pub type Value = number(F64) | category(Text)
+
+// A value that has been checked. A number is finite, and a category is its position in its field.
+pub type Reading = number(F64) | category(Size)
+
+pub type BadSchema = no_fields | no_labels | no_categories(Text) | repeated_name(Text)
+
+BadSchema is Shown {
+  fn text(self) -> Text {
+    match self {
+      :no_fields => "a tree needs at least one field"
+      :no_labels => "a tree needs at least one label"
+      :no_categories(field) => "the field {field} has no categories"
+      :repeated_name(name) => "{name} is declared twice"
+    }
+  }
+}
+
+pub type BadExample =
+  | wrong_size(expected: Size, given: Size)
+  | needs_number(field: Text)
+  | needs_category(field: Text)
+  | not_finite(field: Text)
+  | unknown_category(field: Text, category: Text)
+  | unknown_label(label: Text)
+
+BadExample is Shown {
+  fn text(self) -> Text {
+    match self {
+      :wrong_size(expected, given) =>
+        "expected {expected.with_noun("value", "values")}, not {given}"
+      :needs_number(field) => "{field} needs a number"
+      :needs_category(field) => "{field} needs a category"
+      :not_finite(field) => "{field} isn't a finite number"
+      :unknown_category(field, category) => "{category} isn't a category of {field}"
+      :unknown_label(label) => "{label} isn't a declared label"
+    }
+  }
+}
+
+pub type Schema {
+  pub readonly fields: List<Field>,
+  pub readonly labels: List<Text>,
+  label_positions: Map<Text, Size>,
+  category_positions: List<Map<Text, Size>>,  // A numeric field's is empty.
+}
+
+pub fn Schema.new(take fields: List<Field>, take labels: List<Text>) -> Schema fails BadSchema {
+  if fields.is_empty() { fail :no_fields }
+  if labels.is_empty() { fail :no_labels }
+  _ = positions_of(fields.map(field => field.name))
+
+  var category_positions = List<Map<Text, Size>>()
+  for field in fields {
+    category_positions.push(match field.kind {
+      :numeric => Map()
+      :categorical([]) => fail :no_categories(field.name)
+      :categorical(categories) => positions_of(categories)
+    })
+  }
+
+  label_positions = positions_of(labels)
+  Schema { fields, labels, label_positions, category_positions }
+}
+
+fn positions_of(names: [Text]) -> Map<Text, Size> fails BadSchema {
+  var positions = Map<Text, Size>()
+  for position, name in names {
+    if positions.has(name) { fail :repeated_name(name) }
+    positions[name] = position
+  }
+
+  positions
+}
+
+pub fn Schema.read_label(self, label: Str) -> Size fails BadExample {
+  @label_positions.get(label) else fail :unknown_label(label)
+}
+
+pub fn Schema.read(self, values: [Value]) -> List<Reading> fails BadExample {
+  if values.size != @fields.size { fail :wrong_size(@fields.size, values.size) }
+  List.filled_by(values.size, at => @read_value(at, values[at]))
+}
+
+fn Schema.read_value(self, at: Size, value: Value) -> Reading fails BadExample {
+  field = @fields[at]
+  match value {
+    :number(number) => {
+      if field.kind is not :numeric { fail :needs_category(field.name) }
+      if not number.is_finite() { fail :not_finite(field.name) }
+      :number(number + 0.0)  // The sum turns -0 into 0, so that equal numbers have equal bits.
+    }
+    :category(name) => {
+      if field.kind is :numeric { fail :needs_number(field.name) }
+      :category(@category_positions[at].get(name) else fail :unknown_category(field.name, name))
+    }
+  }
+}
