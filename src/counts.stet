@@ -17,3 +17,8 @@ pub fn majority(counts: [Size]) -> Size? {
 
 expect majority([1, 3, 3, 2]) == 1
 expect majority([0, 0]) is none
+
+// How many different labels were counted.
+pub fn labels_seen(counts: [Size]) -> Size { counts.count(count => count > 0) }
+
+expect labels_seen([4, 0, 1]) == 2

@@ -1,0 +1,45 @@
+// The statistics that say when a leaf has seen enough to split.
+
+pub type Probability = F64 where 0.0 < it < 1.0
+pub type Bits = F64 where it.is_finite() and it >= 0.0
+
+// A leaf's best question, measured in bits.
+pub data Evidence {
+  gain: F64,
+  rival_gain: F64,  // The best about any other field, or 0 if there's none.
+  bound: F64,       // How far chance alone could have moved the gap between the two.
+}
+
+// Whether the best question is a clear winner, or the bound is so tight that any rival it hasn't
+// beaten is about as good.
+pub fn Evidence.is_enough(self, tie_limit: Bits) -> Bool {
+  @gain - @rival_gain > @bound or @bound < tie_limit
+}
+
+// The Hoeffding bound, for gains that range from 0 to log2(labels).
+pub fn bound(examples: Size, labels: Size, doubt: Probability) -> F64 {
+  F64(labels).log2() * (-doubt.ln() / (2.0 * F64(examples))).sqrt()
+}
+
+// How many bits a question tells about the label. `all` counts the examples by label, and `yes`
+// counts those that answer yes. It's none if they all give the same answer, since a split would
+// then leave one side empty.
+pub fn information_gain(all: [Size], yes: [Size]) -> F64? {
+  require yes.size == all.size
+
+  size = all.sum()
+  yes_size = yes.sum()
+  if yes_size == 0 or yes_size == size { return none }
+
+  // n examples whose labels have counts c take n log n - Σ c log c bits to label.
+  var saved = n_log_n(size) - (n_log_n(yes_size) + n_log_n(size - yes_size))
+  for label, count in all {
+    saved -= n_log_n(count) - (n_log_n(yes[label]) + n_log_n(count - yes[label]))
+  }
+
+  saved / F64(size)
+}
+
+fn n_log_n(n: Size) -> F64 {
+  if n == 0 { 0.0 } else { F64(n) * F64(n).log2() }
+}

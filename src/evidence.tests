@@ -1,0 +1,30 @@
+fn gains(all: [Size], yes: [Size], bits: F64) -> Bool {
+  information_gain(all, yes) is some(gain) and (gain - bits).abs() < 0.0005
+}
+
+test "a gain is from nothing to one bit" {
+  expect gains([8, 8], [8, 0], 1.0)
+  expect gains([8, 4], [2, 1], 0.0)
+  expect gains([5, 5, 5, 5], [5, 0, 5, 0], 1.0)
+}
+
+test "the gains of humidity and wind are those in Quinlan's weather example" {
+  expect gains([9, 5], [3, 4], 0.152)
+  expect gains([9, 5], [6, 2], 0.048)
+}
+
+test "a question that everyone answers alike isn't scored" {
+  expect information_gain([3, 4], [3, 4]) is none and information_gain([3, 4], [0, 0]) is none
+}
+
+test "the bound is sqrt(R² ln(1 / doubt) / 2n)" {
+  expect (bound(200, 2, 1e-7) - 0.200737).abs() < 1e-6
+  expect (bound(800, 4, 1e-7) - 0.200737).abs() < 1e-6
+  expect bound(3223, 2, 1e-7) > 0.05 and bound(3224, 2, 1e-7) < 0.05
+}
+
+test "evidence has to pass the bound or the tie limit, and not just reach it" {
+  expect Evidence { gain: 0.76, rival_gain: 0.5, bound: 0.25 }.is_enough(0.0)
+  expect not Evidence { gain: 0.75, rival_gain: 0.5, bound: 0.25 }.is_enough(0.25)
+  expect Evidence { gain: 0.5, rival_gain: 0.5, bound: 0.25 }.is_enough(0.26)
+}
