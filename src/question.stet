@@ -1,0 +1,18 @@
+// The yes-or-no questions that a tree asks about an example.
+
+import ./schema { Reading }
+
+pub data Question { field: Size, test: Test }
+pub type Test = at_most(F64) | equals(Size)
+
+pub fn Question.is_true_of(self, example: [Reading]) -> Bool {
+  match @test {
+    :at_most(threshold) => example[@field] is :number(number) and number <= threshold
+    :equals(wanted) => example[@field] is :category(category) and category == wanted
+  }
+}
+
+expect Question { field: 0, test: :at_most(2.0) }.is_true_of([:number(2.0)])
+expect not Question { field: 0, test: :at_most(2.0) }.is_true_of([:number(2.1)])
+expect Question { field: 1, test: :equals(3) }.is_true_of([:number(0.0), :category(3)])
+expect not Question { field: 0, test: :equals(3) }.is_true_of([:category(2)])

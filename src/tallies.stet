@@ -1,0 +1,87 @@
+// What a leaf keeps in order to choose a question: how each one would divide the labels.
+
+import ./counts { labels_seen, zeros }
+import ./evidence { Bits, Evidence, Probability, bound, information_gain }
+import ./histogram { BinLimit, Histogram }
+import ./question { Question, Test }
+import ./schema { Reading, Schema }
+
+// A categorical field has a row of counts by label for each category.
+type FieldTally = numeric(Histogram) | categorical(List<Size>)
+
+pub type Tallies {
+  pub readonly counts: List<Size>,  // All the examples in these tallies, by label.
+  fields: List<FieldTally>,
+}
+
+// A question, with the examples that answer it each way, by label.
+pub data Split { question: Question, yes: List<Size>, no: List<Size>, evidence: Evidence }
+
+type Candidate { question: Question, yes: List<Size>, gain: F64 }
+
+pub fn Tallies.new(schema: Schema, bins: BinLimit) -> Tallies {
+  label_count = schema.labels.size
+  fields = schema.fields.map(field => match field.kind {
+    :numeric => FieldTally.numeric(Histogram(bins, label_count))
+    :categorical(categories) => FieldTally.categorical(zeros(categories.size * label_count))
+  })
+
+  Tallies { counts: zeros(label_count), fields }
+}
+
+pub fn Tallies.add(edit self, example: [Reading], label: Size) {
+  @counts[label] += 1
+  for field, reading in example {
+    match edit @fields[field] {
+      :numeric(histogram) if reading is :number(number) => histogram.add(number, label)
+      :categorical(rows) if reading is :category(row) => rows[row * @counts.size + label] += 1
+      else => panic("an example is read by the schema that made these tallies")
+    }
+  }
+}
+
+// Returns the split that these tallies justify, if they justify one yet.
+pub fn Tallies.justified_split(self, doubt: Probability, tie_limit: Bits) -> Split? {
+  if labels_seen(@counts) < 2 { return none }
+  split = try @best_split(doubt)
+  if split.evidence.is_enough(tie_limit) { split } else { none }
+}
+
+// Returns none if no question divides the examples. Among equals, the first field's wins.
+fn Tallies.best_split(self, doubt: Probability) -> Split? {
+  var candidates = List<Candidate>()
+  for field in 0..@fields.size {
+    if @best_about(field) is some(candidate) { candidates.push(candidate) }
+  }
+
+  best = candidates.remove(try candidates.find_max_by(candidate => candidate.gain))
+  evidence = Evidence {
+    gain: best.gain,
+    rival_gain: candidates.max_by(rival => rival.gain)?.gain else 0.0,
+    bound: bound(@counts.sum(), labels_seen(@counts), doubt),
+  }
+
+  no = List.filled_by(@counts.size, label => Size(@counts[label] - best.yes[label]))
+  Split { question: best.question, yes: best.yes, no, evidence }
+}
+
+fn Tallies.best_about(self, field: Size) -> Candidate? {
+  var best: Candidate? = none
+  @each_test(field, (test, yes) => {
+    gain = information_gain(@counts, yes) else return
+    if best is some(leader) and leader.gain >= gain { return }
+    best = Candidate { question: Question { field, test }, yes, gain }
+  })
+
+  best
+}
+
+// Visits each test of a field, with the examples that pass it, by label.
+fn Tallies.each_test(self, field: Size, visit: fn(Test, [Size])) {
+  match @fields[field] {
+    :numeric(histogram) => histogram.each_threshold((limit, yes) => visit(:at_most(limit), yes))
+    :categorical(rows) => for category, yes in rows.chunks(@counts.size) {
+      visit(:equals(category), yes)
+    }
+  }
+}

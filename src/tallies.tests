@@ -1,0 +1,47 @@
+import ./schema { Field }
+
+const doubt = 1e-7
+
+// Each example is a wind speed, a sky and a label.
+fn tallies_of(examples: [(F64, Size, Size)], times: Size) -> Tallies {
+  fields: List<Field> = [Field.numeric("wind"), Field.categorical("sky", ["sun", "fog", "rain"])]
+  var tallies = Tallies(Schema(fields, ["sail", "stay", "swim"]), 8)
+  for _ in 0..times {
+    for (wind, sky, label) in examples { tallies.add([:number(wind), :category(sky)], label) }
+  }
+
+  tallies
+}
+
+test "a clear winner splits as soon as it leads by more than the bound" {
+  // The wind tells one bit and the sky none. The bound is 1.004 at 8 examples, and 0.898 at 10.
+  examples = [(5.0, Size(0), Size(0)), (25.0, 0, 1)]
+  expect tallies_of(examples, 4).justified_split(doubt, 0.05) is none
+  expect tallies_of(examples, 5).justified_split(doubt, 0.05) is some(split)
+    and split.question == Question { field: 0, test: :at_most(15.0) }
+    and split.yes == [5, 0, 0]
+    and split.no == [0, 5, 0]
+}
+
+test "a category is asked about against all the others" {
+  tallies = tallies_of([(5.0, 0, 0), (5.0, 1, 1), (5.0, 2, 0)], 50)
+  expect tallies.justified_split(doubt, 0.05) is some(split)
+    and split.question == Question { field: 1, test: :equals(1) }
+    and split.yes == [0, 50, 0]
+    and split.no == [100, 0, 0]
+}
+
+test "two fields that are as good as each other wait for the tie limit" {
+  examples = [(5.0, Size(0), Size(0)), (25.0, 2, 1)]
+  expect tallies_of(examples, 1611).justified_split(doubt, 0.05) is none
+  expect tallies_of(examples, 1612).justified_split(doubt, 0.05)?.question.field == 0
+  expect tallies_of(examples, 1612).justified_split(doubt, 0.0) is none
+}
+
+test "examples that share a label never split, whatever the tie limit" {
+  expect tallies_of([(5.0, 0, 1), (25.0, 2, 1)], 5000).justified_split(0.5, 100.0) is none
+}
+
+test "examples that no question divides never split" {
+  expect tallies_of([(5.0, 0, 0), (5.0, 0, 1)], 5000).justified_split(0.5, 100.0) is none
+}
