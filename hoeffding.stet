@@ -2,9 +2,13 @@
 
 pub module
 
-import ./src/counts { majority }
+import ./src/counts { majority, zeros }
+import ./src/evidence
+import ./src/histogram
 import ./src/leaf { Leaf }
 import ./src/schema { Schema }
+import ./src/shape { Place, Shape }
+import ./src/tallies { Split, Tallies }
 
 pub type Kind = schema.Kind
 
@@ -12,6 +16,19 @@ pub type Field = schema.Field
 pub type Value = schema.Value
 pub type BadSchema = schema.BadSchema
 pub type BadExample = schema.BadExample
+
+pub type Probability = evidence.Probability
+pub type Bits = evidence.Bits
+pub type BinLimit = histogram.BinLimit
+pub type Positive = Size where it >= 1
+
+pub data Options {
+  doubt: Probability = 1e-7,  // The chance that the bound allows of naming the wrong winner.
+  tie_limit: Bits = 0.05,  // Gains this close are a harmless tie. With 0, only a winner splits.
+  check_every: Positive = 200,  // How many examples a leaf tallies between attempts to split.
+  bins: BinLimit = 32,  // How many bins a leaf has for each numeric field.
+  max_nodes: Positive = 10_000,  // The node budget, which counts both branches and leaves.
+}
 
 // A label, and its support: of the `examples` like this one that were counted, `votes` had it.
 pub data Prediction { label: Text, votes: Size, examples: Size }
@@ -21,22 +38,32 @@ pub fn Prediction.confidence(self) -> F64 { F64(@votes) / F64(@examples) }
 
 pub type Tree {
   schema: Schema,
-  leaf: Leaf,
+  pub readonly options: Options,
+  shape: Shape = Shape(),
+  leaves: List<Leaf>,
+  retired: Size = 0,  // How many examples were tallied in leaves that have since split.
   pub readonly examples: Size = 0,  // How many examples have been learned.
-  pub readonly correct: Size = 0,   // How many of those were predicted before they were learned.
+  pub readonly correct: Size = 0,  // How many of those were predicted before they were learned.
 }
   claim @correct <= @examples
+  claim @shape.nodes.size <= @options.max_nodes
+  claim @examples == @retired + @leaves.sum(leaf => leaf.tallied)
 
-pub fn Tree.new(take fields: List<Field>, take labels: List<Text>) -> Tree fails BadSchema {
-  leaf = Leaf(labels.size)
-  Tree { schema: Schema(fields, labels), leaf }
+pub fn Tree.new(
+  take fields: List<Field>,
+  take labels: List<Text>,
+  options: Options = Options {},
+) -> Tree fails BadSchema {
+  declared = Schema(fields, labels)
+  root = Leaf(zeros(declared.labels.size), Tallies(declared, options.bins))
+  Tree { schema: declared, options, leaves: [root] }
 }
 
 // Takes a value for each field, in the order that they were declared. Returns none until the tree
 // has learned an example.
 pub fn Tree.predict(self, values: [Value]) -> Prediction? fails BadExample {
-  _ = @schema.read(values)
-  prediction_from(@leaf.votes, @schema.labels)
+  place = @shape.find(@schema.read(values))
+  prediction_from(@leaves[place.leaf].votes, @schema.labels)
 }
 
 // Tests the tree on an example, and then learns it. Returns what the tree predicted in the test.
@@ -48,16 +75,37 @@ pub fn Tree.learn(edit self, values: [Value], label: Str) -> Prediction? fails B
     @correct == old @correct + Int(result is some(guess) and guess.label == label)
   }
 
-  _ = @schema.read(values)
+  example = @schema.read(values)
   position = @schema.read_label(label)
+  place = @shape.find(example)
 
-  prediction = prediction_from(@leaf.votes, @schema.labels)
+  prediction = prediction_from(@leaves[place.leaf].votes, @schema.labels)
   @examples += 1
   if prediction is some(guess) and guess.label == label { @correct += 1 }
 
-  @leaf.tally(position)
+  @leaves[place.leaf].tally(example, position)
+  if @due_split(place.leaf) is some(split) { @split(place, split) }
   prediction
 }
+
+fn Tree.due_split(self, leaf: Size) -> Split? {
+  tallies = @leaves[leaf].tallies
+  if not @has_room_to_split() or tallies.counts.sum() % @options.check_every != 0 { return none }
+  tallies.justified_split(@options.doubt, @options.tie_limit)
+}
+
+fn Tree.has_room_to_split(self) -> Bool { @node_count() + 2 <= @options.max_nodes }
+
+fn Tree.split(edit self, place: Place, split: Split) {
+  proved require @has_room_to_split()
+
+  @retired += @leaves[place.leaf].tallied
+  @shape.split(place, split.question, @leaves.size)
+  @leaves[place.leaf] = Leaf(split.yes, Tallies(@schema, @options.bins))
+  @leaves.push(Leaf(split.no, Tallies(@schema, @options.bins)))
+}
+
+pub fn Tree.node_count(self) -> Size { @shape.nodes.size }
 
 // The share of examples that were predicted before they were learned, or none before the first.
 pub fn Tree.accuracy(self) -> F64? {

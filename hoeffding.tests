@@ -1,5 +1,11 @@
-fn sailing() -> Tree {
-  Tree([Field.numeric("wind"), Field.categorical("sky", ["clear", "rain"])], ["sail", "stay"])
+import random
+
+fn sailing(options: Options = Options {}) -> Tree {
+  Tree(
+    [Field.numeric("wind"), Field.categorical("sky", ["clear", "rain"])],
+    ["sail", "stay"],
+    options,
+  )
 }
 
 fn day(wind: F64, sky: Str) -> List<Value> { [:number(wind), :category(sky)] }
@@ -31,4 +37,71 @@ test "a refused example changes nothing" {
   expect tree.learn(day(F64.nan(), "rain"), "sail") fails :not_finite("wind")
   expect tree.predict([]) fails :wrong_size(2, 0)
   expect tree == before
+}
+
+// Teaches that a day is for sailing if it's clear and the wind is from 5 to 25, but gives the wrong
+// label with a chance of `noise`.
+fn Tree.learn_days(edit self, count: Size, noise: F64 = 0.0, seed: Int = 1) {
+  var rng = random.new(seed)
+  for _ in 0..count {
+    wind = 40.0 * rng.float()
+    is_clear = rng.chance(0.7)
+    sails = (is_clear and 5.0 <= wind <= 25.0) != rng.chance(noise)
+    _ = @learn(
+      day(wind, if is_clear { "clear" } else { "rain" }),
+      if sails { "sail" } else { "stay" },
+    )
+  }
+}
+
+test "it learns a rule about a number and a category, despite noise" {
+  var tree = sailing()
+  tree.learn_days(30_000, noise: 0.1)
+  expect tree.predict(day(each(6.0, 15.0, 24.0), "clear"))?.label == "sail"
+  expect tree.predict(day(4.0, "clear"))?.label == "stay"
+  expect tree.predict(day(26.0, "clear"))?.label == "stay"
+  expect tree.predict(day(15.0, "rain"))?.label == "stay"
+  expect tree.accuracy() is some(accuracy) and 0.87 < accuracy < 0.91
+}
+
+test "a leaf splits at its first check, and its children predict from its counts" {
+  var tree = sailing()
+  for n in 0..200 {
+    expect tree.node_count() == 1
+    _ = tree.learn(
+      day(5.0, if n % 4 == 0 { "rain" } else { "clear" }),
+      if n % 4 == 0 { "stay" } else { "sail" },
+    )
+  }
+
+  expect tree.node_count() == 3
+  expect tree.predict(day(5.0, "rain")) == Prediction { label: "stay", votes: 50, examples: 50 }
+  expect tree.predict(day(5.0, "clear")) == Prediction { label: "sail", votes: 150, examples: 150 }
+}
+
+test "a tie at no gain splits too, so two fields that only matter together are learned" {
+  var tree = sailing()
+  for n in 0..4000 {
+    is_windy = n % 2 == 0
+    is_clear = n % 4 < 2
+    values = day(if is_windy { 30.0 } else { 10.0 }, if is_clear { "clear" } else { "rain" })
+    _ = tree.learn(values, if is_windy == is_clear { "sail" } else { "stay" })
+  }
+
+  expect tree.node_count() == 7
+  expect tree.predict(day(30.0, "clear"))?.confidence() == 1.0
+}
+
+test "a stream of one label never splits" {
+  var tree = sailing(Options { check_every: 1, tie_limit: 100.0 })
+  for n in 0..1000 { _ = tree.learn(day(F64(n), "rain"), "stay") }
+  expect tree.node_count() == 1 and tree.correct == 999
+}
+
+test "the tree fills its node budget, and then goes on counting" {
+  max_nodes = each(1..=8)
+  var tree = sailing(Options { max_nodes, check_every: 10, tie_limit: 100.0 })
+  tree.learn_days(1000, noise: 0.3)
+  expect tree.node_count() == if max_nodes % 2 == 1 { max_nodes } else { max_nodes - 1 }
+  expect tree.examples == 1000
 }
