@@ -6,9 +6,10 @@ import ./src/counts { majority, zeros }
 import ./src/evidence
 import ./src/histogram
 import ./src/leaf { Leaf }
+import ./src/memory { share_out }
 import ./src/schema { Schema }
 import ./src/shape { Place, Shape }
-import ./src/tallies { Split, Tallies }
+import ./src/tallies { Split, tallies_bytes }
 
 pub type Kind = schema.Kind
 
@@ -28,7 +29,20 @@ pub data Options {
   check_every: Positive = 200,  // How many examples a leaf tallies between attempts to split.
   bins: BinLimit = 32,  // How many bins a leaf has for each numeric field.
   max_nodes: Positive = 10_000,  // The node budget, which counts both branches and leaves.
+  max_tally_bytes: Size = 32 << 20,  // The memory budget for all the leaves' tallies.
 }
+
+// The memory budget has no room for even one leaf's tallies, so the tree could never grow.
+pub data BudgetTooSmall { needed_bytes: i128 }
+
+BudgetTooSmall is Shown {
+  fn text(self) -> Text {
+    "max_tally_bytes has to be at least {@needed_bytes}, to hold one leaf's tallies"
+  }
+}
+
+// The fewest examples between two scheduled reviews of which leaves are active.
+const review_interval = 1000
 
 // A label, and its support: of the `examples` like this one that were counted, `votes` had it.
 pub data Prediction { label: Text, votes: Size, examples: Size }
@@ -41,6 +55,8 @@ pub type Tree {
   pub readonly options: Options,
   shape: Shape = Shape(),
   leaves: List<Leaf>,
+  pub readonly leaf_bytes: Positive,  // The memory that one active leaf's tallies take.
+  next_review: Size = 0,
   retired: Size = 0,  // How many examples were tallied in leaves that have since split.
   pub readonly examples: Size = 0,  // How many examples have been learned.
   pub readonly correct: Size = 0,  // How many of those were predicted before they were learned.
@@ -53,10 +69,15 @@ pub fn Tree.new(
   take fields: List<Field>,
   take labels: List<Text>,
   options: Options = Options {},
-) -> Tree fails BadSchema {
+) -> Tree fails BadSchema | BudgetTooSmall {
   declared = Schema(fields, labels)
-  root = Leaf(zeros(declared.labels.size), Tallies(declared, options.bins))
-  Tree { schema: declared, options, leaves: [root] }
+  needed_bytes = tallies_bytes(declared, options.bins)
+  if needed_bytes > options.max_tally_bytes { fail BudgetTooSmall { needed_bytes } }
+
+  root = Leaf(zeros(declared.labels.size), 0)
+  var tree = Tree { schema: declared, options, leaves: [root], leaf_bytes: Positive(needed_bytes) }
+  tree.review(options.max_tally_bytes)
+  tree
 }
 
 // Takes a value for each field, in the order that they were declared. Returns none until the tree
@@ -85,11 +106,12 @@ pub fn Tree.learn(edit self, values: [Value], label: Str) -> Prediction? fails B
 
   @leaves[place.leaf].tally(example, position)
   if @due_split(place.leaf) is some(split) { @split(place, split) }
+  if @examples >= @next_review { @review(@options.max_tally_bytes) }
   prediction
 }
 
 fn Tree.due_split(self, leaf: Size) -> Split? {
-  tallies = @leaves[leaf].tallies
+  tallies = try @leaves[leaf].tallies
   if not @has_room_to_split() or tallies.counts.sum() % @options.check_every != 0 { return none }
   tallies.justified_split(@options.doubt, @options.tie_limit)
 }
@@ -101,11 +123,35 @@ fn Tree.split(edit self, place: Place, split: Split) {
 
   @retired += @leaves[place.leaf].tallied
   @shape.split(place, split.question, @leaves.size)
-  @leaves[place.leaf] = Leaf(split.yes, Tallies(@schema, @options.bins))
-  @leaves.push(Leaf(split.no, Tallies(@schema, @options.bins)))
+  since = @leaves[place.leaf].tallies_since
+  @leaves[place.leaf] = Leaf(split.yes, since)
+  @leaves.push(Leaf(split.no, since))
+  @next_review = @examples  // The new leaves need tallies at once.
+}
+
+// Changes the memory budget, and suspends or resumes leaves to suit it.
+pub fn Tree.set_max_tally_bytes(edit self, bytes: Size) fails BudgetTooSmall {
+  if bytes < @leaf_bytes { fail BudgetTooSmall { needed_bytes: @leaf_bytes } }
+  @review(bytes)
+}
+
+// Sets the memory budget, and gives it to the most promising leaves.
+fn Tree.review(edit self, budget: Size) {
+  // Tallies only serve to choose a split, so a tree that's full needs none.
+  capacity = if @has_room_to_split() { budget / @leaf_bytes } else { 0 }
+  share_out(edit @leaves, capacity, @schema, @options.bins, @examples)
+  @options.max_tally_bytes = budget
+
+  // A review ranks every leaf, so a large tree has them less often.
+  @next_review = @examples + max(review_interval, 2 * @node_count())
 }
 
 pub fn Tree.node_count(self) -> Size { @shape.nodes.size }
+
+pub fn Tree.leaf_count(self) -> Size { @leaves.size }
+
+// How many leaves have tallies. The rest are suspended: they predict, but can't split.
+pub fn Tree.active_leaves(self) -> Size { @leaves.count(leaf => leaf.is_active()) }
 
 // The share of examples that were predicted before they were learned, or none before the first.
 pub fn Tree.accuracy(self) -> F64? {

@@ -103,5 +103,37 @@ test "the tree fills its node budget, and then goes on counting" {
   var tree = sailing(Options { max_nodes, check_every: 10, tie_limit: 100.0 })
   tree.learn_days(1000, noise: 0.3)
   expect tree.node_count() == if max_nodes % 2 == 1 { max_nodes } else { max_nodes - 1 }
-  expect tree.examples == 1000
+  expect tree.examples == 1000 and tree.active_leaves() == 0
+}
+
+test "a tree with memory for one leaf's tallies still learns the rule" {
+  var tree = sailing(Options { max_tally_bytes: sailing().leaf_bytes })
+  tree.learn_days(30_000, noise: 0.1)
+  expect tree.active_leaves() == 1 and tree.leaf_count() >= 4
+  expect tree.accuracy() is some(accuracy) and accuracy > 0.87
+}
+
+test "the memory budget can be lowered and raised" {
+  var tree = sailing()
+  tree.learn_days(5000)
+  leaves = tree.leaf_count()
+  prediction = tree.predict(day(15.0, "rain"))
+  expect leaves >= 4 and tree.active_leaves() == leaves
+
+  tree.set_max_tally_bytes(3 * tree.leaf_bytes - 1)
+  expect tree.active_leaves() == 2 and tree.predict(day(15.0, "rain")) == prediction
+  tree.set_max_tally_bytes(1 << 20)
+  expect tree.active_leaves() == leaves
+}
+
+test "a memory budget with no room for one leaf is refused" {
+  var tree = sailing()
+  before = tree
+  expect sailing(Options { max_tally_bytes: tree.leaf_bytes - 1 }) fails BudgetTooSmall { .. }
+  expect tree.set_max_tally_bytes(tree.leaf_bytes - 1) fails BudgetTooSmall {
+    needed_bytes: tree.leaf_bytes,
+  }
+
+  expect tree == before
+  expect sailing(Options { bins: 1 << 56 }) fails BudgetTooSmall { .. }
 }

@@ -1,5 +1,7 @@
 // Counts of examples by label. Each list has one count for each of the schema's labels, in order.
 
+pub const count_bytes = 8
+
 pub fn zeros(size: Size) -> List<Size> { List.filled(size, Size(0)) }
 
 pub fn add_to(edit counts: [Size], more: [Size]) {

@@ -5,12 +5,14 @@
 // merged. So the bins follow the data at any scale and in any order. No bin is ever divided, so the
 // counts on each side of a gap are exact, as the Hoeffding bound assumes.
 
-import ./counts { add_to, zeros }
+import ./counts { add_to, count_bytes, zeros }
 
 pub type BinLimit = Size where it >= 2
 
 // `row` says where the bin's counts are, so that they needn't move when a bin is inserted.
 type Bin { low: F64, high: F64, size: Size, row: Size }
+
+const bin_bytes = 32
 
 pub type Histogram {
   limit: BinLimit,
@@ -24,6 +26,11 @@ pub fn Histogram.new(limit: BinLimit, label_count: Size) -> Histogram {
   var bins = List<Bin>()
   bins.reserve(limit + 1)
   Histogram { limit, label_count, bins, rows: zeros((limit + 1) * label_count) }
+}
+
+// The size of a histogram's lists. They're made at full size, and never grow.
+pub fn histogram_bytes(limit: BinLimit, label_count: Size) -> i128 {
+  (i128(limit) + 1) * (bin_bytes + i128(label_count) * count_bytes)
 }
 
 pub fn Histogram.add(edit self, number: F64, label: Size) {

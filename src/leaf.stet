@@ -1,19 +1,74 @@
 // The end of a path through the tree, where examples are counted and predictions come from.
+//
+// An active leaf has tallies, and may split. A suspended one has given them up to save memory, but
+// still counts labels and predicts. Time is measured in the examples that the whole tree has
+// learned.
 
-import ./schema { Reading }
+import ./histogram { BinLimit }
+import ./schema { Reading, Schema }
 import ./tallies { Tallies }
+
+// Whether a leaf's examples have differed in any field. While they're alike, it keeps their hash.
+type Variety = no_examples | alike(u64) | varied
 
 pub type Leaf {
   // The examples that its prediction rests on, by label: its own, and its side of its parent's.
   pub readonly votes: List<Size>,
+  votes_since: Size,
   pub readonly tallied: Size = 0,  // How many examples have ended at this leaf.
-  pub readonly tallies: Tallies,
+  variety: Variety = :no_examples,
+  pub readonly tallies: Tallies? = none,
+  pub readonly tallies_since: Size = 0,
 }
 
-pub fn Leaf.new(take votes: List<Size>, take tallies: Tallies) -> Leaf { Leaf { votes, tallies } }
+// A leaf starts out suspended.
+pub fn Leaf.new(take votes: List<Size>, votes_since: Size) -> Leaf { Leaf { votes, votes_since } }
+
+pub fn Leaf.is_active(self) -> Bool { @tallies is not none }
+
+pub fn Leaf.suspend(edit self) { @tallies = none }
+
+pub fn Leaf.activate(edit self, schema: Schema, bins: BinLimit, now: Size) {
+  if @is_active() { return }
+  @tallies = Tallies(schema, bins)
+  @tallies_since = now
+}
 
 pub fn Leaf.tally(edit self, example: [Reading], label: Size) {
   @votes[label] += 1
   @tallied += 1
-  @tallies.add(example, label)
+  if edit @tallies is some(tallies) { tallies.add(example, label) }
+
+  match @variety {
+    :no_examples => @variety = :alike(hash_of(example))
+    :alike(hash) => if hash != hash_of(example) { @variety = :varied }
+    :varied => {}
+  }
+}
+
+// The most that splitting could add to the tree's accuracy: the share of the whole stream that
+// comes here and has another label than the majority's.
+pub fn Leaf.promise(self, now: Size) -> F64 {
+  // No question can divide identical examples. If their noise counted as promise, this leaf could
+  // hold its memory forever, and keep it from one that would grow.
+  if @variety is :alike(_) { return 0.0 }
+
+  mistakes = @votes.sum() - (@votes.max() else 0)
+  if mistakes == 0 { 0.0 } else { F64(mistakes) / F64(now - @votes_since) }
+}
+
+// A collision can only lower a leaf's promise, until an example with another hash arrives.
+fn hash_of(example: [Reading]) -> u64 {
+  var hash: u64 = 0
+  for reading in example {
+    bits = match reading {
+      :number(number) => number.bits()
+      :category(category) => u64(category)
+    }
+
+    hash = (hash ^ bits) *% 0x9e37_79b9_7f4a_7c15
+    hash ^= hash >> 32
+  }
+
+  hash
 }

@@ -1,8 +1,8 @@
 // What a leaf keeps in order to choose a question: how each one would divide the labels.
 
-import ./counts { labels_seen, zeros }
+import ./counts { count_bytes, labels_seen, zeros }
 import ./evidence { Bits, Evidence, Probability, bound, information_gain }
-import ./histogram { BinLimit, Histogram }
+import ./histogram { BinLimit, Histogram, histogram_bytes }
 import ./question { Question, Test }
 import ./schema { Reading, Schema }
 
@@ -27,6 +27,23 @@ pub fn Tallies.new(schema: Schema, bins: BinLimit) -> Tallies {
   })
 
   Tallies { counts: zeros(label_count), fields }
+}
+
+// An allowance for a record and the headers of its lists.
+const overhead_bytes = 128
+
+// The memory that one leaf's tallies take, however many examples they count.
+pub fn tallies_bytes(schema: Schema, bins: BinLimit) -> i128 {
+  row_bytes = i128(schema.labels.size) * count_bytes
+  var bytes = overhead_bytes + row_bytes
+  for field in schema.fields {
+    bytes += overhead_bytes + match field.kind {
+      :numeric => histogram_bytes(bins, schema.labels.size)
+      :categorical(categories) => i128(categories.size) * row_bytes
+    }
+  }
+
+  bytes
 }
 
 pub fn Tallies.add(edit self, example: [Reading], label: Size) {
