@@ -1,5 +1,7 @@
 import random
 
+import ./tests/audit { Ask, Audit, Example }
+
 fn sailing(options: Options = Options {}) -> Tree {
   Tree(
     [Field.numeric("wind"), Field.categorical("sky", ["clear", "rain"])],
@@ -136,4 +138,100 @@ test "a memory budget with no room for one leaf is refused" {
 
   expect tree == before
   expect sailing(Options { bins: 1 << 56 }) fails BudgetTooSmall { .. }
+}
+
+const colors: List<Text> = ["red", "green", "blue"]
+const grades: List<Text> = ["a", "b", "c"]
+
+fn grading(options: Options) -> Tree {
+  Tree(
+    [Field.numeric("x"), Field.numeric("y"), Field.categorical("color", colors)],
+    grades,
+    options,
+  )
+}
+
+// The numbers have fewer values than there are bins, so the tree can ask all that the audit can.
+fn draw_example(edit rng: random.Rng, noise: F64) -> (Example, List<Value>) {
+  (x, y, color) = (F64(rng.below(5) - 2), F64(rng.below(4)) / 10.0, rng.below(3))
+  truth = if x < 0.0 { 0 } else if color == 1 { 1 } else if y > 0.15 { 2 } else { 0 }
+  label = if rng.chance(noise) { rng.below(3) } else { truth }
+  (
+    Example { values: [x, y, F64(color)], label },
+    [:number(x), :number(y), :category(colors[color])],
+  )
+}
+
+fn Tree.ask_at(self, node: Size) -> Ask {
+  :branch(question, _, _) = @shape.nodes[node] else panic("the leaf that split is a branch")
+  match question.test {
+    :at_most(value) => Ask { field: question.field, value }
+    :equals(category) => Ask { field: question.field, value: F64(category) }
+  }
+}
+
+fn Tree.activity(self) -> List<Bool> { @leaves.map(leaf => leaf.is_active()) }
+
+fn Tree.expect_reviewed(self, edit plain: Audit, capacity: Int) {
+  is_full = @node_count() + 2 > @options.max_nodes
+  plain.review(@activity(), if is_full { 0 } else { capacity })
+}
+
+// Teaches both trees an example, and returns whether they split.
+fn Tree.learn_audited(edit self, edit plain: Audit, example: Example, values: [Value]) -> Bool {
+  at = plain.leaf_of(example)
+  votes = plain.leaves[at].votes()
+  most = votes.max() else 0
+  expected = if most == 0 {
+    none
+  } else {
+    some(Prediction { label: grades[votes.find(most) else 0], votes: most, examples: votes.sum() })
+  }
+
+  (nodes, correct, place) = (@node_count(), @correct, @shape.find(@schema.read(values)))
+  expect @learn(values, grades[example.label]) == expected
+  expect @correct == correct + Int(expected?.label == grades[example.label])
+
+  plain.learn(example)
+  leaf = plain.leaves[at]
+  splits = leaf.is_active
+    and leaf.tallied.size % @options.check_every == 0
+    and nodes + 2 <= @options.max_nodes
+    and leaf.deserves_split(@options.doubt, @options.tie_limit)
+
+  expect @node_count() == nodes + if splits { 2 } else { 0 }
+  if splits { plain.split(at, @ask_at(place.node)) }
+  splits
+}
+
+test "each prediction, split and suspension is what the kept examples call for" {
+  var rng = random.new(each(0..40))
+  options = Options {
+    doubt: [0.5, 0.05, 0.001][rng.below(3)],
+    tie_limit: [0.0, 0.2, 0.5][rng.below(3)],
+    check_every: rng.between(5, 40),
+    max_nodes: rng.between(3, 60),
+  }
+
+  noise = [0.0, 0.1, 0.5][rng.below(3)]
+  var tree = grading(options), plain = Audit {}, capacity = 100, last_review = 0
+  tree.expect_reviewed(edit plain, capacity)
+  for now in 1..=1500 {
+    (example, values) = draw_example(edit rng, noise)
+    if tree.learn_audited(edit plain, example, values) or now == last_review + 1000 {
+      tree.expect_reviewed(edit plain, capacity)
+      last_review = now
+    }
+
+    if rng.chance(0.002) {
+      capacity = rng.between(1, 6)
+      tree.set_max_tally_bytes(capacity * tree.leaf_bytes)
+      tree.expect_reviewed(edit plain, capacity)
+      last_review = now
+    }
+
+    expect tree.activity() == plain.leaves.map(leaf => leaf.is_active)
+  }
+
+  expect tree.leaves.map(leaf => Int(leaf.tallied)) == plain.leaves.map(leaf => Int(leaf.own.size))
 }

@@ -1,0 +1,126 @@
+// A plain tree that keeps every example, and works each decision out again from them. It shares no
+// code with the package. Rounding can pick either of two equal questions, so it's told what the
+// real tree chose, and checks that the choice was right.
+
+// Two numbers, and then a category's position.
+pub data Example { values: List<F64>, label: Int }
+
+pub const category_field = 2
+
+// Asks whether a number is at most `value`, or whether the category is `value`.
+pub data Ask { field: Int, value: F64 }
+
+fn Ask.passes(self, example: Example) -> Bool {
+  given = example.values[@field]
+  if @field == category_field { given == @value } else { given <= @value }
+}
+
+pub data PlainLeaf {
+  path: List<(Ask, Bool)> = [],
+  inherited: List<Example> = [],
+  own: List<Example> = [],
+  since: Int = 0,  // When the inherited examples began to be counted.
+  is_active: Bool = false,
+  tallied: List<Example> = [],
+  tallied_since: Int = 0,
+}
+
+pub data Audit { leaves: List<PlainLeaf> = [PlainLeaf {}], now: Int = 0 }
+
+pub fn Audit.leaf_of(self, example: Example) -> Int {
+  matching = List.filled_by(@leaves.size, at => at).filter(at => {
+    @leaves[at].path.all(((ask, answer)) => ask.passes(example) == answer)
+  })
+
+  expect matching.size == 1
+  matching[0]
+}
+
+pub fn PlainLeaf.votes(self) -> List<Int> { label_counts(@inherited + @own) }
+
+fn label_counts(examples: [Example]) -> List<Int> {
+  List.filled_by(3, label => examples.count(example => example.label == label))
+}
+
+pub fn Audit.learn(edit self, example: Example) {
+  at = @leaf_of(example)
+  @leaves[at].own.push(example)
+  if @leaves[at].is_active { @leaves[at].tallied.push(example) }
+  @now += 1
+}
+
+fn entropy(examples: [Example]) -> F64 {
+  var bits = 0.0
+  for count in label_counts(examples) {
+    share = F64(count) / F64(examples.size)
+    if count > 0 { bits -= share * share.log2() }
+  }
+
+  bits
+}
+
+fn gain(examples: [Example], ask: Ask) -> F64? {
+  yes = examples.filter(example => ask.passes(example))
+  no = examples.filter(example => not ask.passes(example))
+  if yes.is_empty() or no.is_empty() { return none }
+  entropy(examples)
+    - (F64(yes.size) * entropy(yes) + F64(no.size) * entropy(no)) / F64(examples.size)
+}
+
+// The best gain of each field that divides the examples, from the highest.
+fn best_gains(examples: [Example]) -> List<F64> {
+  var gains = List<F64>()
+  for field in 0..3 {
+    var values = examples.map(example => example.values[field]).sorted_by(value => value)
+    values.dedup()
+    scores = values.filter_map(value => gain(examples, Ask { field, value }))
+    if scores.max_by(score => score) is some(best) { gains.push(best) }
+  }
+
+  gains.sorted_by(score => -score)
+}
+
+pub fn PlainLeaf.deserves_split(self, doubt: F64, tie_limit: F64) -> Bool {
+  labels = label_counts(@tallied).count(count => count > 0)
+  gains = best_gains(@tallied)
+  if labels < 2 or gains.is_empty() { return false }
+
+  range = F64(labels).log2()
+  epsilon = (range * range * (1.0 / doubt).ln() / (2.0 * F64(@tallied.size))).sqrt()
+  gains[0] - (gains.get(1) else 0.0) > epsilon or epsilon < tie_limit
+}
+
+pub fn Audit.split(edit self, at: Int, ask: Ask) {
+  parent = copy @leaves[at]
+  expect gain(parent.tallied, ask) is some(chosen) and chosen > best_gains(parent.tallied)[0] - 1e-9
+  @leaves[at] = parent.child(ask, true)
+  @leaves.push(parent.child(ask, false))
+}
+
+fn PlainLeaf.child(self, ask: Ask, answer: Bool) -> PlainLeaf {
+  inherited = @tallied.filter(example => ask.passes(example) == answer)
+  PlainLeaf { path: @path + [(ask, answer)], inherited, since: @tallied_since }
+}
+
+fn PlainLeaf.promise(self, now: Int) -> F64 {
+  if not @own.is_empty() and @own.all(example => example.values == @own[0].values) { return 0.0 }
+  votes = @votes().sorted()
+  F64(votes[0] + votes[1]) / F64(max(now - @since, 1))
+}
+
+// Checks that the leaves that are active after a review are the most promising.
+pub fn Audit.review(edit self, active: [Bool], capacity: Int) {
+  expect active.count(is_active => is_active) == min(capacity, @leaves.size)
+  promises = @leaves.map(leaf => leaf.promise(@now))
+  for kept in 0..active.size {
+    for dropped in 0..active.size {
+      if active[kept] and not active[dropped] { expect promises[kept] >= promises[dropped] }
+    }
+  }
+
+  for at, is_active in active {
+    edit leaf = @leaves[at]
+    if not (is_active and leaf.is_active) { (leaf.tallied, leaf.tallied_since) = ([], @now) }
+    leaf.is_active = is_active
+  }
+}
