@@ -2,11 +2,13 @@
 
 pub module
 
-import ./src/counts { majority, zeros }
+import ./src/counts { zeros }
 import ./src/evidence
 import ./src/histogram
 import ./src/leaf { Leaf }
 import ./src/memory { share_out }
+import ./src/prediction { prediction_from }
+import ./src/rules { rules_of }
 import ./src/schema { Schema }
 import ./src/shape { Place, Shape }
 import ./src/tallies { Split, tallies_bytes }
@@ -18,6 +20,10 @@ pub type Value = schema.Value
 pub type BadSchema = schema.BadSchema
 pub type BadExample = schema.BadExample
 
+pub type Prediction = prediction.Prediction
+pub type Rule = rules.Rule
+pub type Condition = rules.Condition
+pub type Limit = rules.Limit
 pub type Probability = evidence.Probability
 pub type Bits = evidence.Bits
 pub type BinLimit = histogram.BinLimit
@@ -43,12 +49,6 @@ BudgetTooSmall is Shown {
 
 // The fewest examples between two scheduled reviews of which leaves are active.
 const review_interval = 1000
-
-// A label, and its support: of the `examples` like this one that were counted, `votes` had it.
-pub data Prediction { label: Text, votes: Size, examples: Size }
-
-// The share of those examples that had the label, from 0 to 1.
-pub fn Prediction.confidence(self) -> F64 { F64(@votes) / F64(@examples) }
 
 pub type Tree {
   schema: Schema,
@@ -158,7 +158,7 @@ pub fn Tree.accuracy(self) -> F64? {
   if @examples == 0 { none } else { F64(@correct) / F64(@examples) }
 }
 
-fn prediction_from(votes: [Size], labels: [Text]) -> Prediction? {
-  label = try majority(votes)
-  Prediction { label: labels[label], votes: votes[label], examples: votes.sum() }
-}
+// What the tree has learned, as rules that can be printed. Any example meets the conditions of
+// exactly one, which has the label that `predict` gives it. There are none before the first
+// example.
+pub fn Tree.rules(self) -> List<Rule> { rules_of(@shape, @leaves, @schema) }

@@ -235,3 +235,36 @@ test "each prediction, split and suspension is what the kept examples call for" 
 
   expect tree.leaves.map(leaf => Int(leaf.tallied)) == plain.leaves.map(leaf => Int(leaf.own.size))
 }
+
+fn meets(condition: Condition, wind: F64, sky: Str) -> Bool {
+  expect condition.field
+    == if condition.limit is :exactly(_) | :none_of(_) { "sky" } else { "wind" }
+  match condition.limit {
+    :at_most(high) => wind <= high
+    :above(low) => wind > low
+    :between(low, high) => low < wind <= high
+    :exactly(category) => sky == category
+    :none_of(categories) => not categories.has(sky)
+  }
+}
+
+test "every example meets exactly one rule, which agrees with the prediction" {
+  skies: List<Text> = ["clear", "fog", "rain", "hail", "snow"]
+  fields: List<Field> = [Field.numeric("wind"), Field.categorical("sky", skies)]
+  var tree = Tree(fields, grades, Options { check_every: 10, tie_limit: 100.0 })
+  var rng = random.new(each(0..20))
+  for _ in 0..600 {
+    _ = tree.learn(day(F64(rng.below(20)), skies[rng.below(5)]), grades[rng.below(3)])
+  }
+
+  // Steps of a half land on the thresholds too.
+  learned = tree.rules()
+  expect learned.size > 10
+  for halves in -2..42 {
+    wind = F64(halves) / 2.0
+    for sky in skies {
+      met = learned.filter(rule => rule.conditions.all(condition => meets(condition, wind, sky)))
+      expect met.size == 1 and tree.predict(day(wind, sky))?.label == met[0].prediction.label
+    }
+  }
+}
