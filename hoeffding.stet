@@ -63,6 +63,7 @@ pub type Tree {
 }
   claim @correct <= @examples
   claim @shape.nodes.size <= @options.max_nodes
+  claim @leaves.count(leaf => leaf.is_active()) <= @options.max_tally_bytes / @leaf_bytes
   claim @examples == @retired + @leaves.sum(leaf => leaf.tallied)
 
 pub fn Tree.new(
