@@ -9,7 +9,7 @@ import ./src/leaf { Leaf }
 import ./src/memory { share_out }
 import ./src/prediction { prediction_from }
 import ./src/rules { rules_of }
-import ./src/schema { Schema }
+import ./src/schema { Reading, Schema }
 import ./src/shape { Place, Shape }
 import ./src/tallies { Split, tallies_bytes }
 
@@ -63,6 +63,7 @@ pub type Tree {
 }
   claim @correct <= @examples
   claim @shape.nodes.size <= @options.max_nodes
+  claim every pub method { @options.max_nodes == old @options.max_nodes }
   claim @leaves.count(leaf => leaf.is_active()) <= @options.max_tally_bytes / @leaf_bytes
   claim @examples == @retired + @leaves.sum(leaf => leaf.tallied)
 
@@ -71,6 +72,8 @@ pub fn Tree.new(
   take labels: List<Text>,
   options: Options = Options {},
 ) -> Tree fails BadSchema | BudgetTooSmall {
+  claim if succeeds { identical(result.options, options) and result.examples == 0 }
+
   declared = Schema(fields, labels)
   needed_bytes = tallies_bytes(declared, options.bins)
   if needed_bytes > options.max_tally_bytes { fail BudgetTooSmall { needed_bytes } }
@@ -97,18 +100,50 @@ pub fn Tree.learn(edit self, values: [Value], label: Str) -> Prediction? fails B
     @correct == old @correct + Int(result is some(guess) and guess.label == label)
   }
 
+  // The one leaf that the example leads to counts it, under its own label.
+  claim if succeeds { Leaf.tally.calls.size == 1 }
+  claim if @schema.read(values) returns read and @schema.read_label(label) returns own {
+    @schema.labels[own] == label and @has_learned(old self, (old @shape).find(read).leaf, own)
+  }
+
   example = @schema.read(values)
   position = @schema.read_label(label)
   place = @shape.find(example)
-
   prediction = prediction_from(@leaves[place.leaf].votes, @schema.labels)
-  @examples += 1
-  if prediction is some(guess) and guess.label == label { @correct += 1 }
 
-  @leaves[place.leaf].tally(example, position)
+  @absorb(place, example, position)
+  if prediction is some(guess) and guess.label == label { @correct += 1 }
+  prediction
+}
+
+fn Tree.absorb(edit self, place: Place, example: [Reading], label: Size) {
+  claim @has_learned(old self, place.leaf, label)
+  claim Tree.split called or identical(@shape, old @shape)
+
+  @examples += 1
+  @leaves[place.leaf].tally(example, label)
   if @due_split(place.leaf) is some(split) { @split(place, split) }
   if @examples >= @next_review { @review(@options.max_tally_bytes) }
-  prediction
+}
+
+// How an example with this label, which reached this leaf, leaves a tree that was `before`.
+spec fn Tree.has_learned(self, before: Tree, reached: Size, label: Size) -> Bool {
+  others_are_unchanged = every at, leaf in before.leaves {
+    at == reached or (@leaves[at].votes == leaf.votes and @leaves[at].tallied == leaf.tallied)
+  }
+
+  (was, now) = (before.leaves[reached], @leaves[reached])
+  if identical(@shape, before.shape) {
+    others_are_unchanged
+      and now.tallied == was.tallied + 1
+      and every other, count in was.votes { now.votes[other] == count + Int(other == label) }
+  } else {
+    // A leaf that splits has tallied some other label too.
+    others_are_unchanged
+      and @retired == before.retired + was.tallied + 1
+      and was.tallies is some(tallies)
+      and any other, count in tallies.counts { other != label and count > 0 }
+  }
 }
 
 fn Tree.due_split(self, leaf: Size) -> Split? {
@@ -121,6 +156,9 @@ fn Tree.has_room_to_split(self) -> Bool { @node_count() + 2 <= @options.max_node
 
 fn Tree.split(edit self, place: Place, split: Split) {
   proved require @has_room_to_split()
+  proved require place.leaf < @leaves.size
+    and @leaves[place.leaf].tallies is some(tallies)
+    and tallies.justifies(split.evidence, @options.doubt, @options.tie_limit)
 
   @retired += @leaves[place.leaf].tallied
   @shape.split(place, split.question, @leaves.size)
@@ -132,6 +170,8 @@ fn Tree.split(edit self, place: Place, split: Split) {
 
 // Changes the memory budget, and suspends or resumes leaves to suit it.
 pub fn Tree.set_max_tally_bytes(edit self, bytes: Size) fails BudgetTooSmall {
+  claim if succeeds { @options.max_tally_bytes == bytes } else { identical(self, old self) }
+
   if bytes < @leaf_bytes { fail BudgetTooSmall { needed_bytes: @leaf_bytes } }
   @review(bytes)
 }

@@ -57,6 +57,7 @@ pub type Schema {
   label_positions: Map<Text, Size>,
   category_positions: List<Map<Text, Size>>,  // A numeric field's is empty.
 }
+  claim every name, position in @label_positions { @labels.get(position) == name }
 
 pub fn Schema.new(take fields: List<Field>, take labels: List<Text>) -> Schema fails BadSchema {
   if fields.is_empty() { fail :no_fields }
@@ -77,6 +78,10 @@ pub fn Schema.new(take fields: List<Field>, take labels: List<Text>) -> Schema f
 }
 
 fn positions_of(names: [Text]) -> Map<Text, Size> fails BadSchema {
+  claim if succeeds {
+    every name, position in result { names.get(position) == name }
+  }
+
   var positions = Map<Text, Size>()
   for position, name in names {
     if positions.has(name) { fail :repeated_name(name) }

@@ -59,9 +59,22 @@ pub fn Tallies.add(edit self, example: [Reading], label: Size) {
 
 // Returns the split that these tallies justify, if they justify one yet.
 pub fn Tallies.justified_split(self, doubt: Probability, tie_limit: Bits) -> Split? {
+  claim if result is some(split) { @justifies(split.evidence, doubt, tie_limit) }
+
   if labels_seen(@counts) < 2 { return none }
   split = try @best_split(doubt)
   if split.evidence.is_enough(tie_limit) { split } else { none }
+}
+
+// Whether these tallies hold two labels, and the evidence passes their bound or the tie limit.
+pub spec fn Tallies.justifies(self, found: Evidence, doubt: Probability, tie_limit: Bits) -> Bool {
+  @counts.count(count => count != 0) >= 2
+    and identical(found.bound, @bound(doubt))
+    and (found.gain - found.rival_gain > found.bound or found.bound < tie_limit)
+}
+
+fn Tallies.bound(self, doubt: Probability) -> F64 {
+  bound(@counts.sum(), labels_seen(@counts), doubt)
 }
 
 // Returns none if no question divides the examples. Among equals, the first field's wins.
@@ -75,7 +88,7 @@ fn Tallies.best_split(self, doubt: Probability) -> Split? {
   evidence = Evidence {
     gain: best.gain,
     rival_gain: candidates.max_by(rival => rival.gain)?.gain else 0.0,
-    bound: bound(@counts.sum(), labels_seen(@counts), doubt),
+    bound: @bound(doubt),
   }
 
   no = List.filled_by(@counts.size, label => Size(@counts[label] - best.yes[label]))
