@@ -1,0 +1,46 @@
+// Streams that are too long for an ordinary test.
+
+import hoeffding { Field, Options, Tree }
+import random
+
+data Broken { what: Text }
+
+fn check(holds: Bool, what: Str) {
+  if not holds { fail Broken { what } }
+}
+
+// Pure noise, with every check a tie, grows a tree as fast as anything can.
+fn noise_stays_in_budget() {
+  options = Options { tie_limit: 1.0, check_every: 50, max_tally_bytes: 2 << 20 }
+  var tree = Tree([Field.numeric("x"), Field.numeric("y")], ["a", "b"], options)
+  var rng = random.new(1)
+  for n in 0..3_000_000 {
+    _ = tree.learn(
+      [:number(rng.normal()), :number(rng.float())],
+      if rng.chance(0.5) { "a" } else { "b" },
+    )
+    if n % 1000 == 0 {
+      check(tree.active_leaves() * tree.leaf_bytes <= 2 << 20, "memory budget")
+    }
+  }
+
+  check(tree.node_count() == 9999, "node budget")
+  check(tree.accuracy() is some(accuracy) and 0.498 < accuracy < 0.502, "noise can't be predicted")
+}
+
+// A label that alternates as time goes by makes the tree one long chain.
+fn a_chain_has_rules() {
+  var tree =
+    Tree([Field.numeric("time")], ["day", "night"], Options { check_every: 20, doubt: 0.5 })
+  for time in 0..100_000 {
+    _ = tree.learn([:number(F64(time))], if (time + 10) / 20 % 2 == 0 { "day" } else { "night" })
+  }
+
+  check(tree.node_count() == 9999, "the chain fills the budget")
+  check(tree.rules().size == 5000, "the chain has rules")
+}
+
+fn main() {
+  noise_stays_in_budget()
+  a_chain_has_rules()
+}
