@@ -115,6 +115,22 @@ test "a tree with memory for one leaf's tallies still learns the rule" {
   expect tree.accuracy() is some(accuracy) and accuracy > 0.87
 }
 
+test "a suspended leaf that starts to make mistakes resumes at the next review" {
+  var tree = sailing(Options { max_tally_bytes: sailing().leaf_bytes })
+  for _ in 0..100 {
+    _ = tree.learn(day(5.0, "clear"), "sail")
+    _ = tree.learn(day(5.0, "rain"), "stay")
+  }
+
+  // The rainy leaf is suspended, so it can't split, however plainly the wind now matters.
+  for n in 0..1000 {
+    expect tree.activity() == [true, false]
+    _ = tree.learn(day(F64(n % 2), "rain"), if n % 2 == 0 { "sail" } else { "stay" })
+  }
+
+  expect tree.activity() == [false, true] and tree.node_count() == 3
+}
+
 test "the memory budget can be lowered and raised" {
   var tree = sailing()
   tree.learn_days(5000)
