@@ -64,6 +64,7 @@ pub type Tree {
   claim @correct <= @examples
   claim @shape.nodes.size <= @options.max_nodes
   claim every pub method { @options.max_nodes == old @options.max_nodes }
+  claim every pub method { Tree.split called or identical(@shape, old @shape) }
   claim @leaves.count(leaf => leaf.is_active()) <= @options.max_tally_bytes / @leaf_bytes
   claim @examples == @retired + @leaves.sum(leaf => leaf.tallied)
 
@@ -118,7 +119,6 @@ pub fn Tree.learn(edit self, values: [Value], label: Str) -> Prediction? fails B
 
 fn Tree.absorb(edit self, place: Place, example: [Reading], label: Size) {
   claim @has_learned(old self, place.leaf, label)
-  claim Tree.split called or identical(@shape, old @shape)
 
   @examples += 1
   @leaves[place.leaf].tally(example, label)
