@@ -18,3 +18,18 @@
 5. The tree never has more nodes than its budget.
 6. The tallies never outgrow their memory budget, and it's the least promising leaves that give way.
 7. The rules that I read say just what the tree predicts.
+
+## Other rules that a user would notice
+- The first example can't be predicted, and counts as a miss in the accuracy.
+- Of labels with equal counts, the one that was declared first is predicted. Of questions with equal
+  gains, the first field's is asked.
+- A split always has examples on both sides. A tie splits even if no question gains anything, since
+  two fields may only matter together. So noise slowly uses up nodes, unless `tie_limit` is 0.
+- A new leaf predicts from its side of its parent's tallies, as well as from its own examples. Only
+  its own count toward a split.
+- Which leaves are active is reviewed after each split and each change of budget, and otherwise every
+  1,000 examples, or twice the node count if that's more. Among equals, an active leaf stays active.
+- A leaf has no promise while its examples have all had the same values, since nothing can divide them.
+- Once the node budget has no room for a split, every leaf is suspended.
+- A memory budget that can't hold one leaf's tallies is refused.
+- A part of the tree whose leaves all predict one label is a single rule, with their counts added up.

@@ -1,2 +1,94 @@
 # hoeffding
-A decision tree that learns from a stream of labeled examples, and sees each one only once.
+A decision tree that learns to classify from a stream of labeled examples. It sees each one once and
+keeps none. Each leaf tallies how well every question would separate the labels, and splits when the
+Hoeffding bound shows a clear winner or a harmless tie (Domingos and Hulten, "Mining High-Speed Data
+Streams", 2000).
+
+Add this folder to your project with `stet add DIR you/hoeffding`, and then:
+
+```stet
+import you/hoeffding { Field, Tree }
+
+fn main() {
+  var tree = Tree(
+    [Field.numeric("wind"), Field.categorical("sky", ["clear", "rain"])],
+    ["sail", "stay"],
+  )
+
+  for n in 0..20_000 {
+    wind = F64(n % 41)
+    sky = if n % 3 == 0 { "rain" } else { "clear" }
+    label = if sky == "clear" and wind <= 25.0 { "sail" } else { "stay" }
+    _ = tree.learn([:number(wind), :category(sky)], label)
+  }
+
+  for rule in tree.rules() { Console.print("{rule}") }
+  if tree.accuracy() is some(accuracy) { Console.print("accuracy {accuracy.to_fixed(3)}") }
+  if tree.predict([:number(12.0), :category("clear")]) is some(guess) { Console.print(guess.label) }
+}
+```
+```text
+if wind <= 25.5 and sky is clear then sail (7,020 of 7,020)
+if wind <= 25.5 and sky is rain then stay (3,510 of 3,510)
+if wind > 25.5 then stay (7,312 of 7,312)
+accuracy 0.925
+sail
+```
+demo/main.stet is a longer example, with noisy labels. `stet build demo/main.stet -o tmp/demo` builds it.
+
+## Calls
+| Call | What it does |
+|-|-|
+| `Tree(fields, labels, options)` | Makes a tree. The options can be left out. |
+| `learn(values, label)` | Tests the tree on an example, learns it, and returns what the test predicted. |
+| `predict(values)` | Returns a label, the counts behind it and its `confidence()`, or none before the first example. |
+| `rules()` | Returns rules that you can print or take apart. Any example meets exactly one. |
+| `accuracy()`, `correct`, `examples` | Say how many examples were predicted before they were learned. |
+| `node_count()`, `leaf_count()`, `active_leaves()` | Say how large the tree is, and how many leaves have tallies. |
+| `set_max_tally_bytes(bytes)` | Changes the memory budget at once. |
+
+An example has a value for each field, in the order that you declared them. A call fails with
+`BadExample` if a value is missing, of the wrong kind or not finite, or if a category or the label
+wasn't declared. If a category can be unknown, declare one for that.
+
+| Option | Default | Meaning |
+|-|-|-|
+| `doubt` | 1e-7 | The bound's δ, between 0 and 1. A larger one splits sooner, on less evidence. |
+| `tie_limit` | 0.05 | Once the bound is below this many bits, a leaf splits without a clear winner. 0 turns that off. |
+| `check_every` | 200 | How many examples a leaf tallies between attempts to split. |
+| `bins` | 32 | How many bins a leaf has for each numeric field, from 2 up. They follow the data, so you give no range. |
+| `max_nodes` | 10,000 | The node budget, for branches and leaves together. |
+| `max_tally_bytes` | 32 MiB | The memory budget for tallies, of which each active leaf takes `leaf_bytes`. The nodes themselves are extra. |
+
+A question is "is this number at most t?" or "is this category c?", and is scored by its information
+gain. The bound is √(R² ln(1/δ) / 2n), where n is the examples in the leaf's tallies and R is log₂ of
+the number of labels among them.
+
+When memory is short, the leaves that get the least of the stream wrong are suspended. They lose
+their tallies, but still count labels and predict, and resume if they become promising. The tree never
+undoes a split or forgets, so it suits a stream whose pattern doesn't change.
+
+bench/main.stet times a stream with ten fields. Ten million examples took 20 s on one core, in 22 MB.
+
+## What's proved
+- A leaf splits only if its tallies hold two different labels, and its best question leads by more
+  than the bound or the bound is below the tie limit. Working out the gains and the bound, and
+  choosing the best question, are only tested.
+- `learn` returns just what `predict` would have returned before it, and counts the example as correct
+  exactly when that was its label.
+- Each example is counted by the leaf that it leads to, under its own label, and no other leaf's
+  label counts change. The examples counted by all leaves, past and present, add up to `examples`.
+- A refused example changes nothing.
+- The tree never has more than `max_nodes` nodes.
+- The active leaves, at `leaf_bytes` each, never exceed `max_tally_bytes`. `leaf_bytes` itself is an
+  estimate, which was compared with a real process by hand.
+
+## What's only tested
+- Which leaf an example leads to, that a leaf does split when it should, and that the least promising
+  leaves are the ones suspended. Each is compared with a plain tree that keeps all its examples.
+- That a numeric field's counts are exact at every threshold.
+- That the rules agree with the predictions.
+- Which examples and declarations are refused.
+
+Indexes, overflow and the options' ranges are checked at run time. An option that's out of range is a
+panic, so check one from outside first, as with `Probability.of(x)`.
