@@ -32,7 +32,7 @@ pub fn Tallies.new(schema: Schema, bins: BinLimit) -> Tallies {
 // An allowance for a record and the headers of its lists.
 const overhead_bytes = 128
 
-// The memory that one leaf's tallies take, however many examples they count.
+// The most memory that one leaf's tallies take, however many examples they count.
 pub fn tallies_bytes(schema: Schema, bins: BinLimit) -> i128 {
   row_bytes = i128(schema.labels.size) * count_bytes
   var bytes = overhead_bytes + row_bytes
@@ -43,7 +43,8 @@ pub fn tallies_bytes(schema: Schema, bins: BinLimit) -> i128 {
     }
   }
 
-  bytes
+  // The allocator rounds each list up to one of its own sizes, which adds as much as a quarter.
+  bytes + bytes / 4
 }
 
 pub fn Tallies.add(edit self, example: [Reading], label: Size) {

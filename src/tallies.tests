@@ -1,3 +1,5 @@
+import sim
+
 import ./schema { Field }
 
 const doubt = 1e-7
@@ -44,4 +46,24 @@ test "examples that share a label never split, whatever the tie limit" {
 
 test "examples that no question divides never split" {
   expect tallies_of([(5.0, 0, 0), (5.0, 0, 1)], 5000).justified_split(0.5, 100.0) is none
+}
+
+fn names(count: Size) -> List<Text> { List.filled_by(count, n => "{n}") }
+
+test "tallies ask for the memory that they're charged for, and no more as they fill" {
+  (bins, label_count, categories) = (each(2, 5, 32, 100), each(1, 3, 40), each(1, 300))
+  fields: List<Field> = [Field.numeric("x"), Field.categorical("c", names(categories))]
+  schema = Schema(fields, names(label_count))
+  var made: Tallies? = none
+  asked = sim.bytes_allocated(() => made = Tallies(schema, BinLimit(bins)))
+
+  // A quarter is for the allocator's rounding, which test/memory.stet measures.
+  spare = tallies_bytes(schema, BinLimit(bins)) - asked * 5 / 4
+  expect 0 <= spare < 400
+
+  edit tallies = made else panic("the tallies were made")
+  for n in 0..300 {
+    example: List<Reading> = [:number(F64(n)), :category(n % categories)]
+    expect sim.bytes_allocated(() => tallies.add(example, n % label_count)) == 0
+  }
 }

@@ -1,0 +1,67 @@
+// Compares the memory budget with the memory that a real process takes for its tallies.
+
+import hoeffding { BinLimit, Field, Kind, Options, Tree, Value }
+import random
+import runtime
+
+data Broken { what: Text }
+
+const leaves = 500
+
+// The runtime's figure is a sample, which is up to about 10 ms old.
+fn memory_in_use() -> Int {
+  _ = Timer.sleep(100ms)
+  runtime.read(:memory) else panic("a native program knows its memory")
+}
+
+fn names(count: Size) -> List<Text> { List.filled_by(count, n => "{n}") }
+
+fn draw_values(edit rng: random.Rng, fields: [Field]) -> List<Value> {
+  fields.map(field => match field.kind {
+    :numeric => Value.number(rng.float())
+    :categorical(categories) => Value.category(categories[rng.below(categories.size)])
+  })
+}
+
+// Grows a tree with one active leaf, and then sees what it costs to activate and fill the others.
+fn measured_tree(kinds: [Kind], label_count: Size, bins: BinLimit) -> Tree {
+  fields = List.filled_by(kinds.size, at => Field { name: "{at}", kind: kinds[at] })
+  labels = names(label_count)
+  var tree = Tree(fields, labels, Options { bins, check_every: 2, tie_limit: 100.0 })
+  var rng = random.new(1)
+  tree.set_max_tally_bytes(tree.leaf_bytes)
+  while tree.leaf_count() <= leaves {
+    _ = tree.learn(draw_values(edit rng, fields), labels[rng.below(label_count)])
+  }
+
+  before = memory_in_use()
+  budget = leaves * tree.leaf_bytes
+  tree.set_max_tally_bytes(budget + tree.leaf_bytes)
+
+  // With one label, the leaves fill their bins and don't split.
+  for _ in 0..100_000 { _ = tree.learn(draw_values(edit rng, fields), labels[0]) }
+
+  taken = memory_in_use() - before
+  what = "{label_count} labels and {bins} bins took {taken} bytes of a budget of {budget}"
+  Console.print(what)
+
+  // Tiny tallies are charged more than they take, since they're mostly the allowance for headers.
+  if taken > budget or taken < budget / 2 { fail Broken { what } }
+  tree
+}
+
+fn main() {
+  numbers = List.filled(8, Kind.numeric)
+
+  // Each tree is kept to the end, or the next would reuse its memory and seem to take none.
+  trees = [
+    measured_tree(numbers, 3, 32),
+    // These lists are just too large for one of the allocator's sizes.
+    measured_tree(numbers, 4, 64),  // The allocator rounds these lists up the most.
+    measured_tree(numbers[..2], 50, 32),
+    measured_tree(List.filled(40, Kind.numeric), 2, 2),
+    measured_tree(List.filled(4, Kind.categorical(names(130))), 4, 32),
+  ]
+
+  Console.print("{trees.size} trees kept to their budgets")
+}
