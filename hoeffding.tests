@@ -167,9 +167,16 @@ fn grading(options: Options) -> Tree {
   )
 }
 
-// The numbers have fewer values than there are bins, so the tree can ask all that the audit can.
-fn draw_example(edit rng: random.Rng, noise: F64) -> (Example, List<Value>) {
-  (x, y, color) = (F64(rng.below(5) - 2), F64(rng.below(4)) / 10.0, rng.below(3))
+// A stream's numbers are one of a few steps, or measurements that outnumber a leaf's bins.
+type Numbers = steps | measurements
+
+fn draw_example(edit rng: random.Rng, numbers: Numbers, noise: F64) -> (Example, List<Value>) {
+  (x, y) = match numbers {
+    :steps => (F64(rng.below(5) - 2), F64(rng.below(4)) / 10.0)
+    :measurements => (rng.normal(), F64(rng.below(80)) / 200.0)  // The second has repeats.
+  }
+
+  color = rng.below(3)
   truth = if x < 0.0 { 0 } else if color == 1 { 1 } else if y > 0.15 { 2 } else { 0 }
   label = if rng.chance(noise) { rng.below(3) } else { truth }
   (
@@ -213,27 +220,20 @@ fn Tree.learn_audited(edit self, edit plain: Audit, example: Example, values: [V
   splits = leaf.is_active
     and leaf.tallied.size % @options.check_every == 0
     and nodes + 2 <= @options.max_nodes
-    and leaf.deserves_split(@options.doubt, @options.tie_limit)
+    and leaf.deserves_split(plain.bins, @options.doubt, @options.tie_limit)
 
   expect @node_count() == nodes + if splits { 2 } else { 0 }
   if splits { plain.split(at, @ask_at(place.node)) }
   splits
 }
 
-test "each prediction, split and suspension is what the kept examples call for" {
-  var rng = random.new(each(0..40))
-  options = Options {
-    doubt: [0.5, 0.05, 0.001][rng.below(3)],
-    tie_limit: [0.0, 0.2, 0.5][rng.below(3)],
-    check_every: rng.between(5, 40),
-    max_nodes: rng.between(3, 60),
-  }
-
+fn audit_stream(edit rng: random.Rng, options: Options, numbers: Numbers) {
   noise = [0.0, 0.1, 0.5][rng.below(3)]
-  var tree = grading(options), plain = Audit {}, capacity = 100, last_review = 0
+  var tree = grading(options), plain = Audit { bins: options.bins }
+  var capacity = 100, last_review = 0
   tree.expect_reviewed(edit plain, capacity)
   for now in 1..=1500 {
-    (example, values) = draw_example(edit rng, noise)
+    (example, values) = draw_example(edit rng, numbers, noise)
     if tree.learn_audited(edit plain, example, values) or now == last_review + 1000 {
       tree.expect_reviewed(edit plain, capacity)
       last_review = now
@@ -250,6 +250,31 @@ test "each prediction, split and suspension is what the kept examples call for" 
   }
 
   expect tree.leaves.map(leaf => Int(leaf.tallied)) == plain.leaves.map(leaf => Int(leaf.own.size))
+}
+
+test "each prediction, split and suspension is what the kept examples call for" {
+  var rng = random.new(each(0..40))
+  options = Options {
+    doubt: [0.5, 0.05, 0.001][rng.below(3)],
+    tie_limit: [0.0, 0.2, 0.5][rng.below(3)],
+    check_every: rng.between(5, 40),
+    max_nodes: rng.between(3, 60),
+  }
+
+  audit_stream(edit rng, options, :steps)
+}
+
+test "the same holds when the leaves have to merge their bins" {
+  bins = each(2, 3, 7, 32, 50)
+  var rng = random.new(100 * bins + each(0..4))
+  options = Options {
+    doubt: [0.5, 0.05, 0.001][rng.below(3)],
+    tie_limit: [0.0, 0.2, 0.5][rng.below(3)],
+    check_every: rng.between(60, 100),
+    bins: BinLimit(bins),
+  }
+
+  audit_stream(edit rng, options, :measurements)
 }
 
 fn meets(condition: Condition, wind: F64, sky: Str) -> Bool {

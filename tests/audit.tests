@@ -25,7 +25,7 @@ pub data PlainLeaf {
   tallied_since: Int = 0,
 }
 
-pub data Audit { leaves: List<PlainLeaf> = [PlainLeaf {}], now: Int = 0 }
+pub data Audit { bins: Int, leaves: List<PlainLeaf> = [PlainLeaf {}], now: Int = 0 }
 
 pub fn Audit.leaf_of(self, example: Example) -> Int {
   matching = List.filled_by(@leaves.size, at => at).filter(at => {
@@ -67,22 +67,47 @@ fn gain(examples: [Example], ask: Ask) -> F64? {
     - (F64(yes.size) * entropy(yes) + F64(no.size) * entropy(no)) / F64(examples.size)
 }
 
+// Puts numbers in at most `limit` bins, in the order that they came. Each bin is a sorted list.
+fn binned(numbers: [F64], limit: Int) -> List<List<F64>> {
+  var bins = List<List<F64>>()
+  for number in numbers {
+    at = bins.count(bin => bin[bin.size - 1] < number)
+    if at == bins.size or number < bins[at][0] { bins.insert(at, []) }
+    place = bins[at].count(other => other < number)
+    bins[at].insert(place, number)
+
+    if bins.size > limit {
+      pair_sizes = List.filled_by(limit, lower => bins[lower].size + bins[lower + 1].size)
+      lower = pair_sizes.find_min_by(size => size) else 0
+      upper = bins.remove(lower + 1)
+      bins[lower].append(upper)
+    }
+  }
+
+  bins
+}
+
+// The questions that a leaf can ask about a field. A number can only be cut at the top of a bin.
+fn asks_about(examples: [Example], field: Int, bins: Int) -> List<Ask> {
+  if field == category_field { return [0.0, 1.0, 2.0].map(value => Ask { field, value }) }
+  binned(examples.map(example => example.values[field]), bins)
+    .map(bin => Ask { field, value: bin[bin.size - 1] })
+}
+
 // The best gain of each field that divides the examples, from the highest.
-fn best_gains(examples: [Example]) -> List<F64> {
+fn best_gains(examples: [Example], bins: Int) -> List<F64> {
   var gains = List<F64>()
   for field in 0..3 {
-    var values = examples.map(example => example.values[field]).sorted_by(value => value)
-    values.dedup()
-    scores = values.filter_map(value => gain(examples, Ask { field, value }))
+    scores = asks_about(examples, field, bins).filter_map(ask => gain(examples, ask))
     if scores.max_by(score => score) is some(best) { gains.push(best) }
   }
 
   gains.sorted_by(score => -score)
 }
 
-pub fn PlainLeaf.deserves_split(self, doubt: F64, tie_limit: F64) -> Bool {
+pub fn PlainLeaf.deserves_split(self, bins: Int, doubt: F64, tie_limit: F64) -> Bool {
   labels = label_counts(@tallied).count(count => count > 0)
-  gains = best_gains(@tallied)
+  gains = best_gains(@tallied, bins)
   if labels < 2 or gains.is_empty() { return false }
 
   range = F64(labels).log2()
@@ -92,7 +117,11 @@ pub fn PlainLeaf.deserves_split(self, doubt: F64, tie_limit: F64) -> Bool {
 
 pub fn Audit.split(edit self, at: Int, ask: Ask) {
   parent = copy @leaves[at]
-  expect gain(parent.tallied, ask) is some(chosen) and chosen > best_gains(parent.tallied)[0] - 1e-9
+  expect gain(parent.tallied, ask) is some(chosen)
+    and chosen > best_gains(parent.tallied, @bins)[0] - 1e-9
+  expect asks_about(parent.tallied, ask.field, @bins)
+    .any(offered => parent.tallied.all(example => offered.passes(example) == ask.passes(example)))
+
   @leaves[at] = parent.child(ask, true)
   @leaves.push(parent.child(ask, false))
 }
@@ -114,7 +143,11 @@ pub fn Audit.review(edit self, active: [Bool], capacity: Int) {
   promises = @leaves.map(leaf => leaf.promise(@now))
   for kept in 0..active.size {
     for dropped in 0..active.size {
-      if active[kept] and not active[dropped] { expect promises[kept] >= promises[dropped] }
+      if not active[kept] or active[dropped] { continue }
+      expect promises[kept] >= promises[dropped]
+      if @leaves[dropped].is_active and not @leaves[kept].is_active {
+        expect promises[kept] > promises[dropped]
+      }
     }
   }
 
