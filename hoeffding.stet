@@ -68,6 +68,9 @@ pub type Tree {
   claim @leaves.count(leaf => leaf.is_active()) <= @options.max_tally_bytes / @leaf_bytes
   claim @examples == @retired + @leaves.sum(leaf => leaf.tallied)
 
+  // A review is never further off than this, and `learn` claims that it isn't put off.
+  claim @next_review - @examples <= max(1000, 2 * @shape.nodes.size)
+
 pub fn Tree.new(
   take fields: List<Field>,
   take labels: List<Text>,
@@ -105,6 +108,11 @@ pub fn Tree.learn(edit self, values: [Value], label: Str) -> Prediction? fails B
   claim if succeeds { Leaf.tally.calls.size == 1 }
   claim if @schema.read(values) returns read and @schema.read_label(label) returns own {
     @schema.labels[own] == label and @has_learned(old self, (old @shape).find(read).leaf, own)
+  }
+
+  // The leaves are reviewed when that's due, and after a split.
+  claim if succeeds {
+    share_out called or (@examples < @next_review == old @next_review and Tree.split never called)
   }
 
   example = @schema.read(values)
@@ -170,7 +178,9 @@ fn Tree.split(edit self, place: Place, split: Split) {
 
 // Changes the memory budget, and suspends or resumes leaves to suit it.
 pub fn Tree.set_max_tally_bytes(edit self, bytes: Size) fails BudgetTooSmall {
-  claim if succeeds { @options.max_tally_bytes == bytes } else { identical(self, old self) }
+  claim fails == (bytes < @leaf_bytes)
+  claim if fails { identical(self, old self) }
+  claim if succeeds { @options.max_tally_bytes == bytes and share_out called }
 
   if bytes < @leaf_bytes { fail BudgetTooSmall { needed_bytes: @leaf_bytes } }
   @review(bytes)
@@ -178,6 +188,14 @@ pub fn Tree.set_max_tally_bytes(edit self, bytes: Size) fails BudgetTooSmall {
 
 // Sets the memory budget, and gives it to the most promising leaves.
 fn Tree.review(edit self, budget: Size) {
+  // As many leaves are active as the budget has room for, so long as any could split.
+  claim @active_leaves()
+    == if @node_count() + 2 > @options.max_nodes {
+      0
+    } else {
+      min(@leaves.size, budget / @leaf_bytes)
+    }
+
   // Tallies only serve to choose a split, so a tree that's full needs none.
   capacity = if @has_room_to_split() { budget / @leaf_bytes } else { 0 }
   share_out(edit @leaves, capacity, @schema, @options.bins, @examples)

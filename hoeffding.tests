@@ -131,6 +131,29 @@ test "a suspended leaf that starts to make mistakes resumes at the next review" 
   expect tree.activity() == [false, true] and tree.node_count() == 3
 }
 
+test "in a larger tree it waits for twice the node count, and does so again and again" {
+  nodes = each(499, 501, 2001)
+  var tree = sailing(Options { check_every: 8, tie_limit: 100.0, bins: 4 }), seed = 0
+  while tree.node_count() < nodes {
+    seed += 1
+    tree.learn_days(1, noise: 0.5, seed: seed)
+  }
+
+  // No leaf splits from here on, since each one is left alone as soon as it's active.
+  tree.set_max_tally_bytes(tree.leaf_bytes)
+
+  // The second leaf makes twice the mistakes of the first, so that it takes the first one's place.
+  for (wind, period) in [(-100.0, 4), (100.0, 2)] {
+    leaf = tree.shape.find(tree.schema.read(day(wind, "rain"))).leaf
+    for n in 0..max(1000, 2 * nodes) {
+      expect not tree.leaves[leaf].is_active()
+      _ = tree.learn(day(wind + F64(n % 2), "rain"), if n % period == 0 { "sail" } else { "stay" })
+    }
+
+    expect tree.leaves[leaf].is_active() and tree.node_count() == nodes
+  }
+}
+
 test "the memory budget can be lowered and raised" {
   var tree = sailing()
   tree.learn_days(5000)

@@ -11,6 +11,9 @@ import ./tallies { Tallies }
 // Whether a leaf's examples have differed in any field. While they're alike, it keeps their hash.
 type Variety = no_examples | alike(u64) | varied
 
+// This rules out a NaN, which couldn't be ranked.
+pub type Share = F64 where it >= 0.0
+
 pub type Leaf {
   // The examples that its prediction rests on, by label: its own, and its side of its parent's.
   pub readonly votes: List<Size>,
@@ -48,7 +51,7 @@ pub fn Leaf.tally(edit self, example: [Reading], label: Size) {
 
 // The most that splitting could add to the tree's accuracy: the share of the whole stream that
 // comes here and has another label than the majority's.
-pub fn Leaf.promise(self, now: Size) -> F64 {
+pub fn Leaf.promise(self, now: Size) -> Share {
   // No question can divide identical examples. If their noise counted as promise, this leaf could
   // hold its memory forever, and keep it from one that would grow.
   if @variety is :alike(_) { return 0.0 }

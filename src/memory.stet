@@ -6,7 +6,14 @@ import ./schema { Schema }
 
 // Makes the `capacity` most promising leaves active, and suspends the rest.
 pub fn share_out(edit leaves: [Leaf], capacity: Size, schema: Schema, bins: BinLimit, now: Size) {
-  claim leaves.count(leaf => leaf.is_active()) <= capacity
+  claim leaves.count(leaf => leaf.is_active()) == min(capacity, leaves.size)
+  claim every kept, active in leaves {
+    every dropped, suspended in leaves {
+      if active.is_active() and not suspended.is_active() {
+        (old leaves)[kept].promise(now) >= (old leaves)[dropped].promise(now)
+      }
+    }
+  }
 
   // Suspending a leaf costs it nothing but its tallies.
   claim every at, leaf in leaves {
@@ -29,15 +36,45 @@ pub fn share_out(edit leaves: [Leaf], capacity: Size, schema: Schema, bins: BinL
 
 // Among equals, an active leaf comes first, since suspending it would throw its tallies away.
 fn most_promising(leaves: [Leaf], capacity: Size, now: Size) -> List<Bool> {
-  claim result.size == leaves.size and result.count(is_chosen => is_chosen) <= capacity
+  claim result.size == leaves.size
+  claim result.count(is_chosen => is_chosen) == min(capacity, leaves.size)
+  claim every kept in 0..leaves.size {
+    every dropped in 0..leaves.size {
+      if result[kept] and not result[dropped] {
+        leaves[kept].promise(now) >= leaves[dropped].promise(now)
+      }
+    }
+  }
 
   if leaves.size <= capacity { return List.filled(leaves.size, true) }
 
   var ranking =
     List.filled_by(leaves.size, at => (-leaves[at].promise(now), not leaves[at].is_active(), at))
+  spec unsorted = ranking
   ranking.sort()
+  prove ranking.all_distinct(entry => entry.2)
+  prove every entry in ranking {
+    0 <= entry.2 < leaves.size and identical(entry.0, -leaves[entry.2].promise(now))
+  }
+
+  prove every entry in ranking { not entry.0.is_nan() }
+  prove every j in 0..ranking.size {
+    every i in 0..j { ranking[i].0 <= ranking[j].0 }
+  }
+
+  prove every at in 0..leaves.size {
+    any entry in ranking { entry.2 == at }
+  } by {
+    prove unsorted[at].2 == at
+  }
 
   var chosen = List.filled(leaves.size, false)
-  for (_, _, at) in ranking[..capacity] { chosen[at] = true }
+  for rank in 0..capacity {
+    invariant chosen.count(is_chosen => is_chosen) == rank
+    invariant every place, entry in ranking { chosen[entry.2] == (place < rank) }
+
+    chosen[ranking[rank].2] = true
+  }
+
   chosen
 }
