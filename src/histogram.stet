@@ -5,6 +5,7 @@
 // merged. So the bins follow the data at any scale and in any order. No bin is ever divided, so the
 // counts on each side of a gap are exact, as the Hoeffding bound assumes.
 
+import ./count_table { CountTable }
 import ./counts { add_to, count_bytes, zeros }
 
 pub type BinLimit = Size where it >= 2
@@ -16,16 +17,15 @@ const bin_bytes = 32
 
 pub type Histogram {
   limit: BinLimit,
-  label_count: Size,
   bins: List<Bin>,   // These are in rising order, and don't overlap.
-  rows: List<Size>,  // There's a row of counts for each bin, and one for a bin too many.
+  rows: CountTable,  // There's a row of counts for each bin, and one for a bin too many.
   free_row: Size = 0,
 }
 
 pub fn Histogram.new(limit: BinLimit, label_count: Size) -> Histogram {
   var bins = List<Bin>()
   bins.reserve(limit + 1)
-  Histogram { limit, label_count, bins, rows: zeros((limit + 1) * label_count) }
+  Histogram { limit, bins, rows: CountTable(limit + 1, label_count) }
 }
 
 // The size of a histogram's lists. They're made at full size, and never grow.
@@ -41,7 +41,7 @@ pub fn Histogram.add(edit self, number: F64, label: Size) {
   }
 
   @bins[at].size += 1
-  @rows[@bins[at].row * @label_count + label] += 1
+  @rows.increment(@bins[at].row, label)
   if @bins.size > @limit { @merge_smallest_pair() }
 }
 
@@ -54,11 +54,7 @@ fn Histogram.merge_smallest_pair(edit self) {
   upper = @bins.remove(at + 1)
   @bins[at].high = upper.high
   @bins[at].size += upper.size
-  for label in 0..@label_count {
-    moved = replace(edit @rows[upper.row * @label_count + label], 0)
-    @rows[@bins[at].row * @label_count + label] += moved
-  }
-
+  @rows.move_row(upper.row, @bins[at].row)
   @free_row = upper.row
 }
 
@@ -67,10 +63,10 @@ fn Histogram.pair_size(self, at: Size) -> Int { @bins[at].size + @bins[at + 1].s
 // Visits each gap between bins, from the lowest. It passes a threshold in the gap, and the counts
 // by label of the values that are at most that threshold.
 pub fn Histogram.each_threshold(self, visit: fn(F64, [Size])) {
-  var at_most = zeros(@label_count)
+  var at_most = zeros(@rows.label_count)
   for at in 1..@bins.size {
     below = @bins[at - 1]
-    add_to(edit at_most, @rows[below.row * @label_count..][..@label_count])
+    add_to(edit at_most, @rows.row(below.row))
     visit(threshold_between(below.high, @bins[at].low), at_most)
   }
 }

@@ -1,5 +1,6 @@
 // What a leaf keeps in order to choose a question: how each one would divide the labels.
 
+import ./count_table { CountTable }
 import ./counts { count_bytes, labels_seen, zeros }
 import ./evidence { Bits, Evidence, Probability, bound, information_gain }
 import ./histogram { BinLimit, Histogram, histogram_bytes }
@@ -7,7 +8,7 @@ import ./question { Question, Test }
 import ./schema { Reading, Schema }
 
 // A categorical field has a row of counts by label for each category.
-type FieldTally = numeric(Histogram) | categorical(List<Size>)
+type FieldTally = numeric(Histogram) | categorical(CountTable)
 
 pub type Tallies {
   pub readonly counts: List<Size>,  // All the examples in these tallies, by label.
@@ -23,7 +24,7 @@ pub fn Tallies.new(schema: Schema, bins: BinLimit) -> Tallies {
   label_count = schema.labels.size
   fields = schema.fields.map(field => match field.kind {
     :numeric => FieldTally.numeric(Histogram(bins, label_count))
-    :categorical(categories) => FieldTally.categorical(zeros(categories.size * label_count))
+    :categorical(categories) => FieldTally.categorical(CountTable(categories.size, label_count))
   })
 
   Tallies { counts: zeros(label_count), fields }
@@ -52,7 +53,7 @@ pub fn Tallies.add(edit self, example: [Reading], label: Size) {
   for field, reading in example {
     match edit @fields[field] {
       :numeric(histogram) if reading is :number(number) => histogram.add(number, label)
-      :categorical(rows) if reading is :category(row) => rows[row * @counts.size + label] += 1
+      :categorical(rows) if reading is :category(row) => rows.increment(row, label)
       else => panic("an example is read by the schema that made these tallies")
     }
   }
@@ -111,8 +112,8 @@ fn Tallies.best_about(self, field: Size) -> Candidate? {
 fn Tallies.each_test(self, field: Size, visit: fn(Test, [Size])) {
   match @fields[field] {
     :numeric(histogram) => histogram.each_threshold((limit, yes) => visit(:at_most(limit), yes))
-    :categorical(rows) => for category, yes in rows.chunks(@counts.size) {
-      visit(:equals(category), yes)
+    :categorical(rows) => for category in 0..rows.row_count {
+      visit(:equals(category), rows.row(category))
     }
   }
 }

@@ -1,0 +1,78 @@
+// Rows of counts by label, in one list that's made at full size.
+
+import ./counts { zeros }
+
+pub type CountTable {
+  pub readonly row_count: Size,
+  pub readonly label_count: Size,
+  pub readonly cells: List<Size>,
+}
+  claim @cells.size == @row_count * @label_count
+
+pub spec fn CountTable.count(self, row: Int, label: Int) -> Int {
+  opaque
+
+  @cells.get(row * @label_count + label) else 0
+}
+
+pub fn CountTable.new(row_count: Size, label_count: Size) -> CountTable {
+  claim result.row_count == row_count and result.label_count == label_count
+  claim every row in 0..row_count {
+    every label in 0..label_count { result.count(row, label) == 0 }
+  }
+
+  CountTable { row_count, label_count, cells: zeros(row_count * label_count) }
+}
+
+pub fn CountTable.row(self, row: Size) -> [Size] {
+  claim result.size == @label_count
+  claim every label, count in result { count == @count(row, label) }
+
+  @cells[row * @label_count..][..@label_count]
+}
+
+pub fn CountTable.increment(edit self, at: Size, own: Size) {
+  require own < @label_count
+
+  claim @row_count == old @row_count and @label_count == old @label_count
+  claim every row in 0..@row_count {
+    every label in 0..@label_count {
+      @count(row, label) == (old self).count(row, label) + Int(row == at and label == own)
+    }
+  }
+
+  @cells[at * @label_count + own] += 1
+}
+
+// Adds one row's counts to another's, and leaves it empty.
+pub fn CountTable.move_row(edit self, source: Size, target: Size) {
+  require source != target
+
+  claim @row_count == old @row_count and @label_count == old @label_count
+  claim @has_moved(old self, source, target, @label_count)
+
+  for label in 0..@label_count {
+    invariant @has_moved(old self, source, target, label)
+
+    moved = replace(edit @cells[source * @label_count + label], 0)
+    @cells[target * @label_count + label] += moved
+  }
+}
+
+// Whether the counts of the first `labels` labels have moved, and nothing else has changed.
+pub spec fn CountTable.has_moved(
+  self,
+  before: CountTable,
+  source: Int,
+  target: Int,
+  labels: Int,
+) -> Bool {
+  every row in 0..@row_count {
+    every label in 0..@label_count {
+      moved = if label < labels { before.count(source, label) } else { 0 }
+      @count(row, label)
+        == before.count(row, label)
+          + if row == target { moved } else if row == source { -moved } else { 0 }
+    }
+  }
+}
