@@ -6,23 +6,82 @@
 // counts on each side of a gap are exact, as the Hoeffding bound assumes.
 
 import ./count_table { CountTable }
-import ./counts { add_to, count_bytes, zeros }
+import ./counts { add_to, count_bytes }
 
 pub type BinLimit = Size where it >= 2
 
 // `row` says where the bin's counts are, so that they needn't move when a bin is inserted.
-type Bin { low: F64, high: F64, size: Size, row: Size }
+pub type Bin { low: F64, high: F64, size: Size, row: Size }
 
 const bin_bytes = 32
 
+pub data Sample { number: F64, label: Size }
+
 pub type Histogram {
-  limit: BinLimit,
-  bins: List<Bin>,   // These are in rising order, and don't overlap.
-  rows: CountTable,  // There's a row of counts for each bin, and one for a bin too many.
+  pub readonly limit: BinLimit,
+  pub readonly bins: List<Bin>,
+  // There's a row of counts for each bin, and one for a bin too many.
+  pub readonly rows: CountTable,
   free_row: Size = 0,
+  pub readonly seen: ProofOnly<List<Sample>> = proof_only([]),  // All that it was given.
+}
+  claim @bins.size <= @limit and @rows.row_count == @limit + 1
+  claim counts_exactly(@bins, @rows, @seen)
+
+  // Rows are used in order until the bins are full, and then a merge frees one.
+  claim @free_row <= @limit and (@bins.size == @limit or @free_row == @bins.size)
+  claim is_free(@free_row, @bins, @rows)
+  claim @bins.size == @limit or every row in @free_row..=@limit { is_free(row, @bins, @rows) }
+
+// This leaves out `seen`, which only proofs can read.
+pub Histogram is Equal {
+  fn equals(self, other: Histogram) -> Bool {
+    @bins == other.bins and @rows == other.rows and @free_row == other.free_row
+  }
+}
+
+// Whether the bins are in rising order, each sample is in one, and each one's row counts its
+// samples.
+spec fn counts_exactly(bins: [Bin], rows: CountTable, seen: [Sample]) -> Bool {
+  are_apart = every upper, bin in bins {
+    bin.low <= bin.high
+      and bin.row < rows.row_count
+      and every lower in 0..upper { bins[lower].high < bin.low and bins[lower].row != bin.row }
+  }
+
+  are_counted = every bin in bins {
+    every label in 0..rows.label_count {
+      rows.count(bin.row, label) == count_between(seen, bin.low, bin.high, label)
+    }
+  }
+
+  are_apart and are_counted and every gap in 0..=bins.size { is_clear(bins, gap, seen) }
+}
+
+// Whether no sample is in the gap below bin `at`, or above the last bin if there's no such bin.
+spec fn is_clear(bins: [Bin], at: Int, seen: [Sample]) -> Bool {
+  every sample in seen {
+    (bins.get(at - 1) is some(lower) and sample.number <= lower.high)
+      or (bins.get(at) is some(upper) and sample.number >= upper.low)
+  }
+}
+
+spec fn is_free(row: Int, bins: [Bin], rows: CountTable) -> Bool {
+  bins.all(bin => bin.row != row)
+    and every label in 0..rows.label_count { rows.count(row, label) == 0 }
+}
+
+spec fn count_between(seen: [Sample], low: F64, high: F64, label: Int) -> Int {
+  seen.count(sample => sample.label == label and low <= sample.number <= high)
+}
+
+pub spec fn count_at_most(seen: [Sample], high: F64, label: Int) -> Int {
+  seen.count(sample => sample.label == label and sample.number <= high)
 }
 
 pub fn Histogram.new(limit: BinLimit, label_count: Size) -> Histogram {
+  claim result.limit == limit and result.rows.label_count == label_count and result.seen.is_empty()
+
   var bins = List<Bin>()
   bins.reserve(limit + 1)
   Histogram { limit, bins, rows: CountTable(limit + 1, label_count) }
@@ -34,40 +93,116 @@ pub fn histogram_bytes(limit: BinLimit, label_count: Size) -> i128 {
 }
 
 pub fn Histogram.add(edit self, number: F64, label: Size) {
+  require not number.is_nan()
+
+  claim identical(@seen, old @seen + [Sample { number, label }])
+  claim @limit == old @limit and @rows.label_count == old @rows.label_count
+
   at = @bins.partition_point(bin => bin.high < number)
   if at == @bins.size or number < @bins[at].low {
+    prove is_clear(@bins, at, @seen)
+    prove every other in 0..@rows.label_count { count_between(@seen, number, number, other) == 0 }
     @bins.insert(at, Bin { low: number, high: number, size: 0, row: @free_row })
     @free_row = @bins.size
   }
 
-  @bins[at].size += 1
-  @rows.increment(@bins[at].row, label)
-  if @bins.size > @limit { @merge_smallest_pair() }
+  prove counts_exactly(@bins, @rows, @seen)
+  count_in_bin(edit @bins, edit @rows, at, number, label, @seen)
+  @seen = proof_only(@seen + [Sample { number, label }])
+  if @bins.size > @limit {
+    @free_row = merge_pair(edit @bins, edit @rows, smallest_pair(@bins), @seen)
+  }
 }
 
-fn Histogram.merge_smallest_pair(edit self) {
-  var at = 0
-  for other in 1..@bins.size - 1 {
-    if @pair_size(other) < @pair_size(at) { at = other }
+fn count_in_bin(
+  edit bins: [Bin],
+  edit rows: CountTable,
+  at: Size,
+  number: F64,
+  label: Size,
+  seen: ProofOnly<List<Sample>>,
+) {
+  proved require counts_exactly(bins, rows, seen)
+  proved require at < bins.size and bins[at].low <= number <= bins[at].high
+  claim counts_exactly(bins, rows, seen + [Sample { number, label }])
+  claim rows.row_count == old rows.row_count and rows.label_count == old rows.label_count
+  claim every row in 0..rows.row_count {
+    if is_free(row, old bins, old rows) { is_free(row, bins, rows) }
   }
 
-  upper = @bins.remove(at + 1)
-  @bins[at].high = upper.high
-  @bins[at].size += upper.size
-  @rows.move_row(upper.row, @bins[at].row)
-  @free_row = upper.row
+  bins[at].size += 1
+  rows.increment(bins[at].row, label)
 }
 
-fn Histogram.pair_size(self, at: Size) -> Int { @bins[at].size + @bins[at + 1].size }
+// Returns the lower of the two neighbors that hold the fewest values.
+fn smallest_pair(bins: [Bin]) -> Size {
+  var at: Size = 0
+  for other in 1..bins.size - 1 {
+    if pair_size(bins, other) < pair_size(bins, at) { at = other }
+  }
 
-// Visits each gap between bins, from the lowest. It passes a threshold in the gap, and the counts
-// by label of the values that are at most that threshold.
-pub fn Histogram.each_threshold(self, visit: fn(F64, [Size])) {
-  var at_most = zeros(@rows.label_count)
-  for at in 1..@bins.size {
-    below = @bins[at - 1]
-    add_to(edit at_most, @rows.row(below.row))
-    visit(threshold_between(below.high, @bins[at].low), at_most)
+  at
+}
+
+fn pair_size(bins: [Bin], at: Size) -> Int { bins[at].size + bins[at + 1].size }
+
+// Merges a bin with the one above it, and returns the row that this frees.
+fn merge_pair(
+  edit bins: List<Bin>,
+  edit rows: CountTable,
+  at: Size,
+  seen: ProofOnly<List<Sample>>,
+) -> Size {
+  proved require counts_exactly(bins, rows, seen)
+
+  claim counts_exactly(bins, rows, seen) and bins.size == old bins.size - 1
+  claim rows.row_count == old rows.row_count and rows.label_count == old rows.label_count
+  claim result < rows.row_count and is_free(result, bins, rows)
+
+  upper = bins.remove(at + 1)
+  spec lower = bins[at]
+  prove is_clear(old bins, at + 1, seen)
+  prove every label in 0..rows.label_count {
+    count_between(seen, lower.low, upper.high, label)
+      == count_between(seen, lower.low, lower.high, label)
+        + count_between(seen, upper.low, upper.high, label)
+  }
+
+  bins[at].high = upper.high
+  bins[at].size += upper.size
+  rows.move_row(upper.row, bins[at].row)
+  upper.row
+}
+
+// Gap 0 is above the lowest bin.
+pub fn Histogram.gap_count(self) -> Size { max(@bins.size - 1, 0) }
+
+// Returns a threshold in a gap. Given the previous gap's counts, or zeros for the first, it makes
+// them the counts by label of the values that are at most this threshold.
+pub fn Histogram.next_threshold(self, gap: Size, edit at_most: [Size]) -> F64 {
+  claim if @counts_bins(gap, old at_most) { @counts_bins(gap + 1, at_most) }
+  claim every label in 0..at_most.size {
+    count_at_most(@seen, result, label) == count_at_most(@seen, @bins[gap].high, label)
+  }
+
+  below = @bins[gap]
+  prove is_clear(@bins, gap, @seen) and is_clear(@bins, gap + 1, @seen)
+  prove if @counts_bins(gap, at_most) {
+    every label, count in at_most {
+      count + count_between(@seen, below.low, below.high, label)
+        == count_at_most(@seen, below.high, label)
+    }
+  }
+
+  add_to(edit at_most, @rows.row(below.row))
+  threshold_between(below.high, @bins[gap + 1].low)
+}
+
+// Whether these are the counts by label of the samples in the first `size` bins.
+pub spec fn Histogram.counts_bins(self, size: Int, counts: [Size]) -> Bool {
+  every label, count in counts {
+    count
+      == if @bins.get(size - 1) is some(top) { count_at_most(@seen, top.high, label) } else { 0 }
   }
 }
 

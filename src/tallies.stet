@@ -98,22 +98,31 @@ fn Tallies.best_split(self, doubt: Probability) -> Split? {
 }
 
 fn Tallies.best_about(self, field: Size) -> Candidate? {
-  var best: Candidate? = none
-  @each_test(field, (test, yes) => {
-    gain = information_gain(@counts, yes) else return
-    if best is some(leader) and leader.gain >= gain { return }
+  var best: Candidate? = none, yes = zeros(@counts.size)
+  for at in 0..@fields[field].test_count() {
+    test = @fields[field].next_test(at, edit yes)
+    gain = information_gain(@counts, yes) else continue
+    if best is some(leader) and leader.gain >= gain { continue }
     best = Candidate { question: Question { field, test }, yes, gain }
-  })
+  }
 
   best
 }
 
-// Visits each test of a field, with the examples that pass it, by label.
-fn Tallies.each_test(self, field: Size, visit: fn(Test, [Size])) {
-  match @fields[field] {
-    :numeric(histogram) => histogram.each_threshold((limit, yes) => visit(:at_most(limit), yes))
-    :categorical(rows) => for category in 0..rows.row_count {
-      visit(:equals(category), rows.row(category))
+fn FieldTally.test_count(self) -> Size {
+  match self {
+    :numeric(histogram) => histogram.gap_count()
+    :categorical(rows) => rows.row_count
+  }
+}
+
+// Returns a test, and turns the previous test's counts of the examples that pass into this one's.
+fn FieldTally.next_test(self, at: Size, edit yes: [Size]) -> Test {
+  match self {
+    :numeric(histogram) => :at_most(histogram.next_threshold(at, edit yes))
+    :categorical(rows) => {
+      yes.copy_from(rows.row(at))
+      :equals(at)
     }
   }
 }
