@@ -8,6 +8,7 @@ import ./src/histogram
 import ./src/leaf { Leaf }
 import ./src/memory { share_out }
 import ./src/prediction { prediction_from }
+import ./src/question { Seen }
 import ./src/rules { rules_of }
 import ./src/schema { Reading, Schema }
 import ./src/shape { Place, Shape }
@@ -110,6 +111,11 @@ pub fn Tree.learn(edit self, values: [Value], label: Str) -> Prediction? fails B
     @schema.labels[own] == label and @has_learned(old self, (old @shape).find(read).leaf, own)
   }
 
+  // It goes into that leaf's tallies by field, if it has them, and into no other's.
+  claim if @schema.read(values) returns read and @schema.read_label(label) returns own {
+    @has_tallied(old self, (old @shape).find(read).leaf, Seen { example: read, label: own })
+  }
+
   // The leaves are reviewed when that's due, and after a split.
   claim if succeeds {
     share_out called or (@examples < @next_review == old @next_review and Tree.split never called)
@@ -127,6 +133,7 @@ pub fn Tree.learn(edit self, values: [Value], label: Str) -> Prediction? fails B
 
 fn Tree.absorb(edit self, place: Place, example: [Reading], label: Size) {
   claim @has_learned(old self, place.leaf, label)
+  claim @has_tallied(old self, place.leaf, Seen { example, label })
 
   @examples += 1
   @leaves[place.leaf].tally(example, label)
@@ -151,6 +158,25 @@ spec fn Tree.has_learned(self, before: Tree, reached: Size, label: Size) -> Bool
       and @retired == before.retired + was.tallied + 1
       and was.tallies is some(tallies)
       and any other, count in tallies.counts { other != label and count > 0 }
+  }
+}
+
+// Which examples are in each leaf's tallies, once one more has reached a tree that was `before`.
+spec fn Tree.has_tallied(self, before: Tree, reached: Size, one: Seen) -> Bool {
+  has_split = @leaves.size > before.leaves.size
+  is_reviewed = has_split or @examples >= before.next_review
+  every at, leaf in @leaves {
+    if at >= before.leaves.size or (at == reached and has_split) {
+      leaf.seen().is_empty()
+    } else {
+      was = before.leaves[at]
+      due = if at == reached and was.is_active() { was.seen() + [one] } else { was.seen() }
+      if leaf.is_active() {
+        identical(leaf.seen(), due)
+      } else {
+        is_reviewed or not was.is_active()
+      }
+    }
   }
 }
 

@@ -5,6 +5,7 @@
 // learned.
 
 import ./histogram { BinLimit }
+import ./question { Seen }
 import ./schema { Reading, Schema }
 import ./tallies { Tallies }
 
@@ -29,6 +30,11 @@ pub fn Leaf.new(take votes: List<Size>, votes_since: Size) -> Leaf { Leaf { vote
 
 pub fn Leaf.is_active(self) -> Bool { @tallies is not none }
 
+// The examples that its tallies count, field by field.
+pub spec fn Leaf.seen(self) -> [Seen] {
+  if @tallies is some(tallies) { tallies.seen } else { [] }
+}
+
 pub fn Leaf.suspend(edit self) { @tallies = none }
 
 pub fn Leaf.activate(edit self, schema: Schema, bins: BinLimit, now: Size) {
@@ -38,6 +44,11 @@ pub fn Leaf.activate(edit self, schema: Schema, bins: BinLimit, now: Size) {
 }
 
 pub fn Leaf.tally(edit self, example: [Reading], label: Size) {
+  claim @is_active() == (old self).is_active()
+  claim if @is_active() {
+    identical(@seen(), (old self).seen() + [Seen { example, label }])
+  }
+
   @votes[label] += 1
   @tallied += 1
   if edit @tallies is some(tallies) { tallies.add(example, label) }

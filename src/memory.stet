@@ -20,6 +20,11 @@ pub fn share_out(edit leaves: [Leaf], capacity: Size, schema: Schema, bins: BinL
     leaf.votes == (old leaves)[at].votes and leaf.tallied == (old leaves)[at].tallied
   }
 
+  // A leaf that stays active keeps its tallies, and one that resumes starts with empty ones.
+  claim every at, leaf in leaves {
+    if leaf.is_active() { identical(leaf.seen(), (old leaves)[at].seen()) }
+  }
+
   claim leaves.sum(leaf => leaf.tallied) == (old leaves).sum(leaf => leaf.tallied)
 
   chosen = most_promising(leaves, capacity, now)

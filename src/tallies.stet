@@ -3,8 +3,8 @@
 import ./count_table { CountTable }
 import ./counts { count_bytes, labels_seen, zeros }
 import ./evidence { Bits, Evidence, Probability, bound, information_gain }
-import ./histogram { BinLimit, Histogram, histogram_bytes }
-import ./question { Question, Test }
+import ./histogram { BinLimit, Histogram, count_at_most, histogram_bytes }
+import ./question { Question, Seen, Test, count_answering }
 import ./schema { Reading, Schema }
 
 // A categorical field has a row of counts by label for each category.
@@ -13,6 +13,32 @@ type FieldTally = numeric(Histogram) | categorical(CountTable)
 pub type Tallies {
   pub readonly counts: List<Size>,  // All the examples in these tallies, by label.
   fields: List<FieldTally>,
+  pub readonly seen: ProofOnly<List<Seen>> = proof_only([]),  // Those examples themselves.
+}
+  // Every field has counted each of those examples once, under its own value and label.
+  claim every label, count in @counts { count == @seen.count(one => one.label == label) }
+  claim every field, tally in @fields { tally.counts_exactly(field, @seen, @counts.size) }
+
+// This leaves out `seen`, which only proofs can read.
+pub Tallies is Equal {
+  fn equals(self, other: Tallies) -> Bool { @counts == other.counts and @fields == other.fields }
+}
+
+spec fn FieldTally.counts_exactly(self, field: Size, seen: [Seen], label_count: Int) -> Bool {
+  match self {
+    :numeric(histogram) => histogram.rows.label_count == label_count and every high: F64 {
+      every label in 0..label_count {
+        count_at_most(histogram.seen, high, label)
+          == count_answering(seen, Question { field, test: :at_most(high) }, true, label)
+      }
+    }
+    :categorical(rows) => rows.label_count == label_count and every row in 0..rows.row_count {
+      every label in 0..label_count {
+        rows.count(row, label)
+          == count_answering(seen, Question { field, test: :equals(row) }, true, label)
+      }
+    }
+  }
 }
 
 // A question, with the examples that answer it each way, by label.
@@ -21,6 +47,8 @@ pub data Split { question: Question, yes: List<Size>, no: List<Size>, evidence: 
 type Candidate { question: Question, yes: List<Size>, gain: F64 }
 
 pub fn Tallies.new(schema: Schema, bins: BinLimit) -> Tallies {
+  claim result.seen.is_empty()
+
   label_count = schema.labels.size
   fields = schema.fields.map(field => match field.kind {
     :numeric => FieldTally.numeric(Histogram(bins, label_count))
@@ -49,13 +77,31 @@ pub fn tallies_bytes(schema: Schema, bins: BinLimit) -> i128 {
 }
 
 pub fn Tallies.add(edit self, example: [Reading], label: Size) {
+  require example.size == @fields.size
+
+  claim identical(@seen, old @seen + [Seen { example, label }])
+
   @counts[label] += 1
   for field, reading in example {
-    match edit @fields[field] {
-      :numeric(histogram) if reading is :number(number) => histogram.add(number, label)
-      :categorical(rows) if reading is :category(row) => rows.increment(row, label)
-      else => panic("an example is read by the schema that made these tallies")
+    invariant every at, tally in @fields {
+      if at < field {
+        tally.counts_exactly(at, @seen + [Seen { example, label }], @counts.size)
+      } else {
+        tally.counts_exactly(at, @seen, @counts.size)
+      }
     }
+
+    @fields[field].add(reading, label)
+  }
+
+  @seen = proof_only(@seen + [Seen { example, label }])
+}
+
+fn FieldTally.add(edit self, reading: Reading, label: Size) {
+  match edit self {
+    :numeric(histogram) if reading is :number(number) => histogram.add(number, label)
+    :categorical(rows) if reading is :category(row) => rows.increment(row, label)
+    else => panic("an example is read by the schema that made these tallies")
   }
 }
 
