@@ -137,7 +137,12 @@ fn Tree.absorb(edit self, place: Place, example: [Reading], label: Size) {
 
   @examples += 1
   @leaves[place.leaf].tally(example, label)
-  if @due_split(place.leaf) is some(split) { @split(place, split) }
+  if @due_split(place.leaf) is some(split) {
+    prove @leaves[place.leaf].tallies is some(tallies)
+      and any other, count in tallies.counts { other != label and count > 0 }
+    @split(place, split)
+  }
+
   if @examples >= @next_review { @review(@options.max_tally_bytes) }
 }
 
@@ -192,7 +197,7 @@ fn Tree.split(edit self, place: Place, split: Split) {
   proved require @has_room_to_split()
   proved require place.leaf < @leaves.size
     and @leaves[place.leaf].tallies is some(tallies)
-    and tallies.justifies(split.evidence, @options.doubt, @options.tie_limit)
+    and tallies.justifies(split, @options.doubt, @options.tie_limit)
 
   @retired += @leaves[place.leaf].tallied
   @shape.split(place, split.question, @leaves.size)

@@ -3,6 +3,9 @@
 pub type Probability = F64 where 0.0 < it < 1.0
 pub type Bits = F64 where it.is_finite() and it >= 0.0
 
+// Gains can be ranked, since none is a NaN. Rounding can put one just below 0.
+pub type Gain = F64 where it.is_finite()
+
 // A leaf's best question, measured in bits.
 pub data Evidence {
   gain: F64,
@@ -24,8 +27,10 @@ pub fn bound(examples: Size, labels: Size, doubt: Probability) -> F64 {
 // How many bits a question tells about the label. `all` counts the examples by label, and `yes`
 // counts those that answer yes. It's none if they all give the same answer, since a split would
 // then leave one side empty.
-pub fn information_gain(all: [Size], yes: [Size]) -> F64? {
+pub fn information_gain(all: [Size], yes: [Size]) -> Gain? {
   require yes.size == all.size
+
+  claim (result is none) == (yes.sum() == 0 or yes.sum() == all.sum())
 
   size = all.sum()
   yes_size = yes.sum()
