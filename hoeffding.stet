@@ -116,6 +116,12 @@ pub fn Tree.learn(edit self, values: [Value], label: Str) -> Prediction? fails B
     @has_tallied(old self, (old @shape).find(read).leaf, Seen { example: read, label: own })
   }
 
+  // If that leaf splits, its tallied examples are divided between its two successors.
+  claim if @schema.read(values) returns read and @schema.read_label(label) returns own {
+    identical(@shape, old @shape)
+      or @has_divided(old self, (old @shape).find(read), Seen { example: read, label: own })
+  }
+
   // The leaves are reviewed when that's due, and after a split.
   claim if succeeds {
     share_out called or (@examples < @next_review == old @next_review and Tree.split never called)
@@ -134,6 +140,10 @@ pub fn Tree.learn(edit self, values: [Value], label: Str) -> Prediction? fails B
 fn Tree.absorb(edit self, place: Place, example: [Reading], label: Size) {
   claim @has_learned(old self, place.leaf, label)
   claim @has_tallied(old self, place.leaf, Seen { example, label })
+  claim identical(@shape, old @shape) or @has_divided(old self, place, Seen { example, label })
+  claim Leaf.tally.calls.size == 1
+  claim share_out called
+    or (@examples < @next_review == old @next_review and Tree.split never called)
 
   @examples += 1
   @leaves[place.leaf].tally(example, label)
@@ -183,6 +193,26 @@ spec fn Tree.has_tallied(self, before: Tree, reached: Size, one: Seen) -> Bool {
       }
     }
   }
+}
+
+// Whether a branch has replaced this leaf, and each answer leads to a leaf whose votes are the
+// examples in the old one's tallies that give that answer.
+spec fn Tree.has_divided(self, before: Tree, place: Place, one: Seen) -> Bool {
+  some(:branch(question, yes_node, no_node)) = @shape.nodes.get(place.node) else return false
+  some(:leaf(yes)) = @shape.nodes.get(yes_node) else return false
+  some(:leaf(no)) = @shape.nodes.get(no_node) else return false
+  seen = before.leaves[place.leaf].seen() + [one]
+  others_are_unchanged = every at, node in before.shape.nodes {
+    at == place.node or identical(@shape.nodes[at], node)
+  }
+
+  others_are_unchanged
+    and yes == place.leaf
+    and no == before.leaves.size
+    and @leaves[yes].votes.sum() > 0
+    and @leaves[no].votes.sum() > 0
+    and @leaves[yes].has_votes_of(seen, question, true)
+    and @leaves[no].has_votes_of(seen, question, false)
 }
 
 fn Tree.due_split(self, leaf: Size) -> Split? {

@@ -5,7 +5,7 @@
 // learned.
 
 import ./histogram { BinLimit }
-import ./question { Seen }
+import ./question { Question, Seen, count_answering }
 import ./schema { Reading, Schema }
 import ./tallies { Tallies }
 
@@ -33,6 +33,12 @@ pub fn Leaf.is_active(self) -> Bool { @tallies is not none }
 // The examples that its tallies count, field by field.
 pub spec fn Leaf.seen(self) -> [Seen] {
   if @tallies is some(tallies) { tallies.seen } else { [] }
+}
+
+// Whether its votes are those of the examples that give this answer.
+pub spec fn Leaf.has_votes_of(self, seen: [Seen], question: Question, answer: Bool) -> Bool {
+  seen.all(one => one.label < @votes.size)
+    and every label, count in @votes { count == count_answering(seen, question, answer, label) }
 }
 
 pub fn Leaf.suspend(edit self) { @tallies = none }

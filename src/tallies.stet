@@ -16,6 +16,7 @@ pub type Tallies {
   pub readonly seen: ProofOnly<List<Seen>> = proof_only([]),  // Those examples themselves.
 }
   // Every field has counted each of those examples once, under its own value and label.
+  claim @seen.all(one => one.label < @counts.size)
   claim every label, count in @counts { count == @seen.count(one => one.label == label) }
   claim every field, tally in @fields { tally.counts_exactly(field, @seen, @counts.size) }
 
