@@ -12,7 +12,7 @@ import ./src/question { Seen }
 import ./src/rules { rules_of }
 import ./src/schema { Reading, Schema }
 import ./src/shape { Place, Shape }
-import ./src/tallies { Split, tallies_bytes }
+import ./src/tallies { Split, planned_bytes, tallies_bytes }
 
 pub type Kind = schema.Kind
 
@@ -69,8 +69,30 @@ pub type Tree {
   claim @leaves.count(leaf => leaf.is_active()) <= @options.max_tally_bytes / @leaf_bytes
   claim @examples == @retired + @leaves.sum(leaf => leaf.tallied)
 
+  // Each active leaf has the bins that were asked for, and is charged for all that it holds.
+  claim every leaf in @leaves { leaf.is_made_for(@schema, @options.bins) }
+  claim 5 * planned_bytes(@schema, @options.bins) <= 4 * @leaf_bytes
+
   // A review is never further off than this, and `learn` claims that it isn't put off.
   claim @next_review - @examples <= max(1000, 2 * @shape.nodes.size)
+
+// The counts and bins in all the leaves' tallies fit the budget, with a quarter added to them.
+pub proof fn tallies_fit_the_budget(tree: Tree) {
+  claim 5 * tree.leaves.sum(leaf => leaf.held_bytes()) <= 4 * tree.options.max_tally_bytes
+
+  prove every leaf in tree.leaves {
+    5 * leaf.held_bytes() <= 4 * tree.leaf_bytes * Int(leaf.is_active())
+  } by {
+    if leaf.tallies is some(tallies) {
+      tallies.hold_what_was_planned(tree.schema, tree.options.bins)
+    }
+  }
+
+  prove every n in 0..=tree.leaves.size {
+    5 * tree.leaves[..n].sum(leaf => leaf.held_bytes())
+      <= 4 * tree.leaf_bytes * tree.leaves[..n].count(leaf => leaf.is_active())
+  }
+}
 
 pub fn Tree.new(
   take fields: List<Field>,
@@ -166,6 +188,7 @@ spec fn Tree.has_learned(self, before: Tree, reached: Size, label: Size) -> Bool
   if identical(@shape, before.shape) {
     others_are_unchanged
       and now.tallied == was.tallied + 1
+      and now.votes.size == was.votes.size
       and every other, count in was.votes { now.votes[other] == count + Int(other == label) }
   } else {
     // A leaf that splits has tallied some other label too.

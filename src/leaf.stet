@@ -41,6 +41,12 @@ pub spec fn Leaf.has_votes_of(self, seen: [Seen], question: Question, answer: Bo
     and every label, count in @votes { count == count_answering(seen, question, answer, label) }
 }
 
+pub spec fn Leaf.is_made_for(self, schema: Schema, bins: BinLimit) -> Bool {
+  if @tallies is some(tallies) { tallies.is_made_for(schema, bins) }
+}
+
+pub spec fn Leaf.held_bytes(self) -> Int { @tallies?.held_bytes() else 0 }
+
 pub fn Leaf.suspend(edit self) { @tallies = none }
 
 pub fn Leaf.activate(edit self, schema: Schema, bins: BinLimit, now: Size) {

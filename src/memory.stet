@@ -25,6 +25,10 @@ pub fn share_out(edit leaves: [Leaf], capacity: Size, schema: Schema, bins: BinL
     if leaf.is_active() { identical(leaf.seen(), (old leaves)[at].seen()) }
   }
 
+  claim every at, leaf in leaves {
+    if (old leaves)[at].is_made_for(schema, bins) { leaf.is_made_for(schema, bins) }
+  }
+
   claim leaves.sum(leaf => leaf.tallied) == (old leaves).sum(leaf => leaf.tallied)
 
   chosen = most_promising(leaves, capacity, now)

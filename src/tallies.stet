@@ -5,7 +5,7 @@ import ./counts { count_bytes, labels_seen, zeros }
 import ./evidence { Bits, Evidence, Gain, Probability, bound, information_gain }
 import ./histogram { BinLimit, Histogram, count_at_most, histogram_bytes }
 import ./question { Question, Seen, Test, count_answering }
-import ./schema { Reading, Schema }
+import ./schema { Kind, Reading, Schema }
 
 // A categorical field has a row of counts by label for each category.
 type FieldTally = numeric(Histogram) | categorical(CountTable)
@@ -48,7 +48,7 @@ pub data Split { question: Question, yes: List<Size>, no: List<Size>, evidence: 
 type Candidate { question: Question, yes: List<Size>, gain: Gain }
 
 pub fn Tallies.new(schema: Schema, bins: BinLimit) -> Tallies {
-  claim result.seen.is_empty()
+  claim result.seen.is_empty() and result.is_made_for(schema, bins)
 
   label_count = schema.labels.size
   fields = schema.fields.map(field => match field.kind {
@@ -59,14 +59,72 @@ pub fn Tallies.new(schema: Schema, bins: BinLimit) -> Tallies {
   Tallies { counts: zeros(label_count), fields }
 }
 
+// Whether these tallies have a count for each label, and a row for each category or bin.
+pub spec fn Tallies.is_made_for(self, schema: Schema, bins: BinLimit) -> Bool {
+  @counts.size == schema.labels.size
+    and @fields.size == schema.fields.size
+    and every at, tally in @fields {
+      match schema.fields[at].kind {
+        :numeric => tally is :numeric(histogram) and histogram.limit == bins
+        :categorical(names) => tally is :categorical(rows) and rows.row_count == names.size
+      }
+    }
+}
+
+// The bytes in these tallies' lists, at 8 for a count and 32 for a bin. A histogram keeps room for
+// one bin over its limit.
+pub spec fn Tallies.held_bytes(self) -> Int {
+  8 * @counts.size + @fields.sum(tally => tally.held_bytes())
+}
+
+spec fn FieldTally.held_bytes(self) -> Int {
+  match self {
+    :numeric(histogram) => 8 * histogram.rows.cells.size + 32 * (histogram.limit + 1)
+    :categorical(rows) => 8 * rows.cells.size
+  }
+}
+
+// What `held_bytes` comes to, for any tallies that are made for this schema.
+pub spec fn planned_bytes(schema: Schema, bins: BinLimit) -> Int {
+  8 * schema.labels.size
+    + schema.fields.sum(field => field_bytes(field.kind, schema.labels.size, bins))
+}
+
+spec fn field_bytes(kind: Kind, labels: Int, bins: Int) -> Int {
+  match kind {
+    :numeric => 8 * ((bins + 1) * labels) + 32 * (bins + 1)
+    :categorical(names) => 8 * (names.size * labels)
+  }
+}
+
+pub proof fn Tallies.hold_what_was_planned(self, schema: Schema, bins: BinLimit) {
+  claim if @is_made_for(schema, bins) { @held_bytes() == planned_bytes(schema, bins) }
+
+  if @is_made_for(schema, bins) {
+    prove every at, tally in @fields {
+      tally.held_bytes() == field_bytes(schema.fields[at].kind, schema.labels.size, bins)
+    }
+
+    prove @fields.map(tally => tally.held_bytes())
+      == schema.fields.map(field => field_bytes(field.kind, schema.labels.size, bins))
+  }
+}
+
 // An allowance for a record and the headers of its lists.
 const overhead_bytes = 128
 
 // The most memory that one leaf's tallies take, however many examples they count.
 pub fn tallies_bytes(schema: Schema, bins: BinLimit) -> i128 {
+  claim 4 * result >= 5 * planned_bytes(schema, bins)
+
   row_bytes = i128(schema.labels.size) * count_bytes
   var bytes = overhead_bytes + row_bytes
-  for field in schema.fields {
+  for at, field in schema.fields {
+    invariant bytes
+      >= overhead_bytes
+        + row_bytes
+        + schema.fields[..at].sum(done => field_bytes(done.kind, schema.labels.size, bins))
+
     bytes += overhead_bytes + match field.kind {
       :numeric => histogram_bytes(bins, schema.labels.size)
       :categorical(categories) => i128(categories.size) * row_bytes
@@ -81,6 +139,11 @@ pub fn Tallies.add(edit self, example: [Reading], label: Size) {
   require example.size == @fields.size
 
   claim identical(@seen, old @seen + [Seen { example, label }])
+  claim every schema: Schema {
+    every bins: BinLimit {
+      if (old self).is_made_for(schema, bins) { @is_made_for(schema, bins) }
+    }
+  }
 
   @counts[label] += 1
   for field, reading in example {
