@@ -120,6 +120,7 @@ pub fn Tree.predict(self, values: [Value]) -> Prediction? fails BadExample {
 
 // Tests the tree on an example, and then learns it. Returns what the tree predicted in the test.
 pub fn Tree.learn(edit self, values: [Value], label: Str) -> Prediction? fails BadExample {
+  claim succeeds == (@schema.accepts(values) and @schema.labels.has(label))
   claim if fails { identical(self, old self) }
   claim if succeeds { result == (old self).predict(values) }
   claim if succeeds { @examples == old @examples + 1 }

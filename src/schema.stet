@@ -57,7 +57,36 @@ pub type Schema {
   label_positions: Map<Text, Size>,
   category_positions: List<Map<Text, Size>>,  // A numeric field's is empty.
 }
-  claim every name, position in @label_positions { @labels.get(position) == name }
+  claim has_positions(@label_positions, @labels)
+  claim @category_positions.size == @fields.size and every at, field in @fields {
+    if field.kind is :categorical(names) { has_positions(@category_positions[at], names) }
+  }
+
+// Whether the map has just these names, each with its position.
+spec fn has_positions(positions: Map<Text, Size>, names: [Text]) -> Bool {
+  names.all(name => positions.has(name))
+    and every name, position in positions { names.get(position) == name }
+}
+
+// Whether there's a finite number for each numeric field, and a declared category for each other.
+pub spec fn Schema.accepts(self, values: [Value]) -> Bool {
+  values.size == @fields.size and every at, field in @fields { field.accepts(values[at]) }
+}
+
+spec fn Field.accepts(self, value: Value) -> Bool {
+  match value {
+    :number(number) => @kind is :numeric and number.is_finite()
+    :category(name) => @kind is :categorical(names) and names.has(name)
+  }
+}
+
+spec fn Field.reads_as(self, value: Value, reading: Reading) -> Bool {
+  match reading {
+    :number(number) => value is :number(given) and number == given
+    :category(at) =>
+      value is :category(name) and @kind is :categorical(names) and names.get(at) == name
+  }
+}
 
 pub fn Schema.new(take fields: List<Field>, take labels: List<Text>) -> Schema fails BadSchema {
   if fields.is_empty() { fail :no_fields }
@@ -78,9 +107,7 @@ pub fn Schema.new(take fields: List<Field>, take labels: List<Text>) -> Schema f
 }
 
 fn positions_of(names: [Text]) -> Map<Text, Size> fails BadSchema {
-  claim if succeeds {
-    every name, position in result { names.get(position) == name }
-  }
+  claim if succeeds { has_positions(result, names) }
 
   var positions = Map<Text, Size>()
   for position, name in names {
@@ -92,15 +119,26 @@ fn positions_of(names: [Text]) -> Map<Text, Size> fails BadSchema {
 }
 
 pub fn Schema.read_label(self, label: Str) -> Size fails BadExample {
+  claim succeeds == @labels.has(label)
+
   @label_positions.get(label) else fail :unknown_label(label)
 }
 
 pub fn Schema.read(self, values: [Value]) -> List<Reading> fails BadExample {
+  claim succeeds == @accepts(values)
+  claim if succeeds {
+    result.size == values.size
+      and every at, field in @fields { field.reads_as(values[at], result[at]) }
+  }
+
   if values.size != @fields.size { fail :wrong_size(@fields.size, values.size) }
   List.filled_by(values.size, at => @read_value(at, values[at]))
 }
 
 fn Schema.read_value(self, at: Size, value: Value) -> Reading fails BadExample {
+  claim succeeds == @fields[at].accepts(value)
+  claim if succeeds { @fields[at].reads_as(value, result) }
+
   field = @fields[at]
   match value {
     :number(number) => {
