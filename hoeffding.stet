@@ -64,7 +64,10 @@ pub type Tree {
 }
   claim @correct <= @examples
   claim @shape.nodes.size <= @options.max_nodes
-  claim every pub method { @options.max_nodes == old @options.max_nodes }
+  claim @shape.nodes.size == 2 * @leaves.size - 1
+  claim every pub method {
+    identical(@options, Options { ..old @options, max_tally_bytes: @options.max_tally_bytes })
+  }
   claim every pub method { Tree.split called or identical(@shape, old @shape) }
   claim @leaves.count(leaf => leaf.is_active()) <= @options.max_tally_bytes / @leaf_bytes
   claim @examples == @retired + @leaves.sum(leaf => leaf.tallied)
@@ -122,6 +125,7 @@ pub fn Tree.predict(self, values: [Value]) -> Prediction? fails BadExample {
 pub fn Tree.learn(edit self, values: [Value], label: Str) -> Prediction? fails BadExample {
   claim succeeds == (@schema.accepts(values) and @schema.labels.has(label))
   claim if fails { identical(self, old self) }
+  claim @options.max_tally_bytes == old @options.max_tally_bytes
   claim if succeeds { result == (old self).predict(values) }
   claim if succeeds { @examples == old @examples + 1 }
   claim if succeeds {
@@ -164,7 +168,9 @@ fn Tree.absorb(edit self, place: Place, example: [Reading], label: Size) {
   claim @has_learned(old self, place.leaf, label)
   claim @has_tallied(old self, place.leaf, Seen { example, label })
   claim identical(@shape, old @shape) or @has_divided(old self, place, Seen { example, label })
+  claim @examples == old @examples + 1 and identical(@options, old @options)
   claim Leaf.tally.calls.size == 1
+  claim Tree.split called or identical(@shape, old @shape)
   claim share_out called
     or (@examples < @next_review == old @next_review and Tree.split never called)
 

@@ -31,9 +31,10 @@ pub fn share_out(edit leaves: [Leaf], capacity: Size, schema: Schema, bins: BinL
 
   claim leaves.sum(leaf => leaf.tallied) == (old leaves).sum(leaf => leaf.tallied)
 
-  chosen = most_promising(leaves, capacity, now)
-
   // Memory is freed before more is taken, so that the budget holds in between too.
+  claim before Leaf.suspend(_) { Leaf.activate never called }
+
+  chosen = most_promising(leaves, capacity, now)
   for at in 0..leaves.size {
     if not chosen[at] { leaves[at].suspend() }
   }

@@ -2,12 +2,23 @@
 // the root first and children after their parent, so no walk has to recurse, however deep the tree
 // is.
 
-import ./question { Question }
+import ./question { Question, passes }
 import ./schema { Reading }
 
 pub type Node = leaf(Size) | branch(question: Question, yes: Size, no: Size)
 
 pub type Shape { pub readonly nodes: List<Node> }
+  claim not @nodes.is_empty() and every at, node in @nodes {
+    if node is :branch(_, yes, no) { at < yes < no < @nodes.size }
+  }
+
+// The node that an example ends at, if it starts from this one and follows its answers.
+spec fn Shape.end_from(self, node: Int, example: [Reading]) -> Int {
+  decreases @nodes.size - node
+
+  some(:branch(question, yes, no)) = @nodes.get(node) else return node
+  @end_from(if passes(example, question) { yes } else { no }, example)
+}
 
 pub fn Shape.new() -> Shape { Shape { nodes: [:leaf(0)] } }
 
@@ -15,8 +26,14 @@ pub fn Shape.new() -> Shape { Shape { nodes: [:leaf(0)] } }
 pub data Place { node: Size, leaf: Size }
 
 pub fn Shape.find(self, example: [Reading]) -> Place {
+  claim terminates
+  claim result.node == @end_from(0, example) and @nodes[result.node] == :leaf(result.leaf)
+
   var node: Size = 0
   loop {
+    invariant node < @nodes.size and @end_from(node, example) == @end_from(0, example)
+    decreases @nodes.size - node
+
     match @nodes[node] {
       :leaf(leaf) => return Place { node, leaf }
       :branch(question, yes, no) => node = if question.is_true_of(example) { yes } else { no }
