@@ -17,6 +17,17 @@ test "a new tree has no prediction and no accuracy" {
   expect tree.predict(day(5.0, "clear")) is none and tree.accuracy() is none
 }
 
+test "the default options are those in the README" {
+  expect sailing().options == Options {
+    doubt: 1e-7,
+    tie_limit: 0.05,
+    check_every: 200,
+    bins: 32,
+    max_nodes: 10_000,
+    max_tally_bytes: 32 * 1024 * 1024,
+  }
+}
+
 test "an example is tested before it's learned" {
   var tree = sailing()
   expect tree.learn(day(5.0, "clear"), "stay") is none
@@ -79,6 +90,29 @@ test "a leaf splits at its first check, and its children predict from its counts
   expect tree.node_count() == 3
   expect tree.predict(day(5.0, "rain")) == Prediction { label: "stay", votes: 50, examples: 50 }
   expect tree.predict(day(5.0, "clear")) == Prediction { label: "sail", votes: 150, examples: 150 }
+}
+
+test "a leaf waits for its check, however far off that is" {
+  check_every = each(201, 70_000)
+  var tree = sailing(Options { check_every })
+  for n in 0..check_every {
+    expect tree.node_count() == 1
+    _ = tree.learn(day(F64(n % 2), "rain"), if n % 2 == 0 { "sail" } else { "stay" })
+  }
+
+  expect tree.node_count() == 3
+}
+
+test "a tree of many fields and labels finds the one field that matters" {
+  (telling, labels) = (each(0, 6, 11), List.filled_by(12, n => "{n}"))
+  var tree = Tree(labels.map(name => Field.numeric(name)), labels), rng = random.new(1)
+  for _ in 0..8000 {
+    numbers = List.filled_by(12, _ => rng.below(12))
+    _ = tree.learn(numbers.map(number => Value.number(F64(number))), labels[numbers[telling]])
+  }
+
+  expect tree.rules().map(rule => rule.prediction.label) == labels
+  expect tree.rules().all(rule => rule.conditions.map(one => one.field) == [labels[telling]])
 }
 
 test "a tie at no gain splits too, so two fields that only matter together are learned" {

@@ -1,3 +1,5 @@
+import random
+
 fn gains(all: [Size], yes: [Size], bits: F64) -> Bool {
   information_gain(all, yes) is some(gain) and (gain - bits).abs() < 0.0005
 }
@@ -27,4 +29,35 @@ test "evidence has to pass the bound or the tie limit, and not just reach it" {
   expect Evidence { gain: 0.76, rival_gain: 0.5, bound: 0.25 }.is_enough(0.0)
   expect not Evidence { gain: 0.75, rival_gain: 0.5, bound: 0.25 }.is_enough(0.25)
   expect Evidence { gain: 0.5, rival_gain: 0.5, bound: 0.25 }.is_enough(0.26)
+}
+
+fn entropy(counts: [Size]) -> F64 {
+  var bits = 0.0
+  for count in counts {
+    share = F64(count) / F64(counts.sum())
+    if count > 0 { bits -= share * share.log2() }
+  }
+
+  bits
+}
+
+test "a gain is the fall in entropy, for many labels and long streams too" (seed: u8) {
+  (labels, most) = (each(2, 5, 40), each(3, 1000, 1 << 40))
+  var rng = random.new(seed)
+  yes = List.filled_by(labels, _ => Size(rng.below(most)))
+  no = List.filled_by(labels, _ => Size(rng.below(most)))
+  all = List.filled_by(labels, label => Size(yes[label] + no[label]))
+  if yes.sum() == 0 or no.sum() == 0 {
+    expect information_gain(all, yes) is none
+  } else {
+    left = (F64(yes.sum()) * entropy(yes) + F64(no.sum()) * entropy(no)) / F64(all.sum())
+    expect information_gain(all, yes) is some(gain) and (gain - (entropy(all) - left)).abs() < 1e-12
+  }
+}
+
+test "Hoeffding's inequality turns the bound back into the doubt" {
+  (examples, labels) = (each(1, 200, 1 << 40), each(2, 3, 5, 1000))
+  doubt = each(1e-300, 1e-7, 0.5, 0.999)
+  margin = bound(examples, labels, Probability(doubt)) / F64(labels).log2()
+  expect ((-2.0 * F64(examples) * margin * margin).exp() / doubt - 1.0).abs() < 1e-9
 }
