@@ -366,3 +366,40 @@ test "every example meets exactly one rule, which agrees with the prediction" {
     }
   }
 }
+
+fn allows(limit: Limit, value: Value) -> Bool {
+  match value {
+    :number(number) => meets(Condition { field: "wind", limit }, number, "")
+    :category(name) => meets(Condition { field: "sky", limit }, 0.0, name)
+  }
+}
+
+test "the rules agree with the predictions when several fields are of each kind" {
+  shades: List<Text> = ["red", "green", "blue", "gray"]
+  names: List<Text> = ["x", "top", "y", "side"]
+  fields: List<Field> = [
+    Field.numeric("x"),
+    Field.categorical("top", shades),
+    Field.numeric("y"),
+    Field.categorical("side", shades),
+  ]
+  var tree = Tree(fields, grades, Options { check_every: 20, tie_limit: 100.0, bins: 3 })
+  var rng = random.new(each(0..10))
+  examples = List.filled_by(1500, _ => fields.map(field => match field.kind {
+    :numeric => Value.number(rng.normal())
+    :categorical(_) => Value.category(shades[rng.below(4)])
+  }))
+
+  for values in examples { _ = tree.learn(values, grades[rng.below(3)]) }
+
+  learned = tree.rules()
+  expect learned.size > 20
+  expect learned.sum(rule => rule.prediction.examples) == tree.leaves.sum(leaf => leaf.votes.sum())
+  for values in examples {
+    met = learned.filter(rule => rule.conditions.all(condition => {
+      names.find(condition.field) is some(at) and allows(condition.limit, values[at])
+    }))
+
+    expect met.size == 1 and tree.predict(values)?.label == met[0].prediction.label
+  }
+}

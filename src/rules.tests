@@ -46,3 +46,23 @@ test "a question that doesn't change the label is left out" {
   expect rule_lines([(0, 0, 0, :at_most(25.0)), (1, 0, 1, :equals(0))], [[5, 1], [0, 2], [3, 2]])
     == ["if wind <= 25 then sail (8 of 11)", "if wind > 25 then stay (2 of 2)"]
 }
+
+type Threshold = F64 where it.is_finite()
+
+fn expect_printed_exactly(low: F64, high: F64) {
+  limit = each(Limit.at_most(high), Limit.above(low), Limit.between(low, high))
+  printed = "{Condition { field: "x", limit }}".words().filter_map(word => word.to_float())
+  expect printed == match limit {
+    :at_most(_) => [high]
+    :above(_) => [low]
+    else => [low, high]
+  }
+}
+
+test "a printed threshold reads back as the very number that the tree asks about" (
+  low: Threshold,
+  high: Threshold,
+) {
+  expect_printed_exactly(low, high)
+  expect_printed_exactly(1e-300, 0.1 + 0.2)
+}
