@@ -85,10 +85,6 @@ pub proof fn tallies_fit_the_budget(tree: Tree) {
 
   prove every leaf in tree.leaves {
     5 * leaf.held_bytes() <= 4 * tree.leaf_bytes * Int(leaf.is_active())
-  } by {
-    if leaf.tallies is some(tallies) {
-      tallies.hold_what_was_planned(tree.schema, tree.options.bins)
-    }
   }
 
   prove every n in 0..=tree.leaves.size {

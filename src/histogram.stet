@@ -100,13 +100,10 @@ pub fn Histogram.add(edit self, number: F64, label: Size) {
 
   at = @bins.partition_point(bin => bin.high < number)
   if at == @bins.size or number < @bins[at].low {
-    prove is_clear(@bins, at, @seen)
-    prove every other in 0..@rows.label_count { count_between(@seen, number, number, other) == 0 }
     @bins.insert(at, Bin { low: number, high: number, size: 0, row: @free_row })
     @free_row = @bins.size
   }
 
-  prove counts_exactly(@bins, @rows, @seen)
   count_in_bin(edit @bins, edit @rows, at, number, label, @seen)
   @seen = proof_only(@seen + [Sample { number, label }])
   if @bins.size > @limit {
@@ -160,14 +157,6 @@ fn merge_pair(
   claim result < rows.row_count and is_free(result, bins, rows)
 
   upper = bins.remove(at + 1)
-  spec lower = bins[at]
-  prove is_clear(old bins, at + 1, seen)
-  prove every label in 0..rows.label_count {
-    count_between(seen, lower.low, upper.high, label)
-      == count_between(seen, lower.low, lower.high, label)
-        + count_between(seen, upper.low, upper.high, label)
-  }
-
   bins[at].high = upper.high
   bins[at].size += upper.size
   rows.move_row(upper.row, bins[at].row)
@@ -186,14 +175,6 @@ pub fn Histogram.next_threshold(self, gap: Size, edit at_most: [Size]) -> F64 {
   }
 
   below = @bins[gap]
-  prove is_clear(@bins, gap, @seen) and is_clear(@bins, gap + 1, @seen)
-  prove if @counts_bins(gap, at_most) {
-    every label, count in at_most {
-      count + count_between(@seen, below.low, below.high, label)
-        == count_at_most(@seen, below.high, label)
-    }
-  }
-
   add_to(edit at_most, @rows.row(below.row))
   threshold_between(below.high, @bins[gap + 1].low)
 }

@@ -31,7 +31,6 @@ pub fn Shape.find(self, example: [Reading]) -> Place {
 
   var node: Size = 0
   loop {
-    invariant node < @nodes.size and @end_from(node, example) == @end_from(0, example)
     decreases @nodes.size - node
 
     match @nodes[node] {

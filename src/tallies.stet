@@ -97,19 +97,6 @@ spec fn field_bytes(kind: Kind, labels: Int, bins: Int) -> Int {
   }
 }
 
-pub proof fn Tallies.hold_what_was_planned(self, schema: Schema, bins: BinLimit) {
-  claim if @is_made_for(schema, bins) { @held_bytes() == planned_bytes(schema, bins) }
-
-  if @is_made_for(schema, bins) {
-    prove every at, tally in @fields {
-      tally.held_bytes() == field_bytes(schema.fields[at].kind, schema.labels.size, bins)
-    }
-
-    prove @fields.map(tally => tally.held_bytes())
-      == schema.fields.map(field => field_bytes(field.kind, schema.labels.size, bins))
-  }
-}
-
 // An allowance for a record and the headers of its lists.
 const overhead_bytes = 128
 
@@ -119,12 +106,7 @@ pub fn tallies_bytes(schema: Schema, bins: BinLimit) -> i128 {
 
   row_bytes = i128(schema.labels.size) * count_bytes
   var bytes = overhead_bytes + row_bytes
-  for at, field in schema.fields {
-    invariant bytes
-      >= overhead_bytes
-        + row_bytes
-        + schema.fields[..at].sum(done => field_bytes(done.kind, schema.labels.size, bins))
-
+  for field in schema.fields {
     bytes += overhead_bytes + match field.kind {
       :numeric => histogram_bytes(bins, schema.labels.size)
       :categorical(categories) => i128(categories.size) * row_bytes
@@ -290,9 +272,7 @@ fn Tallies.best_split(self, doubt: Probability) -> Split? {
 
   prove every candidate in all { candidate.gain <= best.gain }
   prove every candidate in candidates { candidate.gain <= evidence.rival_gain }
-  prove every at, candidate in all { at == winner or candidate.gain <= evidence.rival_gain } by {
-    prove at == winner or identical(candidate, candidates[if at < winner { at } else { at - 1 }])
-  }
+  prove every at, candidate in all { at == winner or candidate.gain <= evidence.rival_gain }
 
   prove every candidate in all {
     @gains_at_most(candidate.question.field, best.gain)
@@ -331,7 +311,6 @@ fn Tallies.best_about(self, field: Size) -> Candidate? {
 
   var best: Candidate? = none, yes = zeros(@counts.size)
   for at in 0..@fields[field].test_count() {
-    invariant yes.size == @counts.size
     invariant if @fields[field] is :numeric(histogram) { histogram.counts_bins(at, yes) }
     invariant if best is some(leader) {
       leader.question.field == field
