@@ -1,0 +1,79 @@
+// What it means for tallies to justify a split. Only claims use this.
+
+part of tallies
+
+// Whether these tallies hold two labels, the split and its evidence are what their examples say,
+// and that evidence passes their bound or the tie limit.
+pub spec fn Tallies.justifies(self, split: Split, doubt: Probability, tie_limit: Bits) -> Bool {
+  found = split.evidence
+  @counts.count(count => count != 0) >= 2
+    and @is_divided_by(split)
+    and @is_won_by(split.question, found)
+    and identical(found.bound, @bound(doubt))
+    and (found.gain - found.rival_gain > found.bound or found.bound < tie_limit)
+}
+
+// Whether each side has the examples that give its answer, and so none is lost or counted twice.
+pub spec fn Tallies.is_divided_by(self, split: Split) -> Bool {
+  split.yes.size == split.no.size == @counts.size
+    and split.yes.sum() > 0
+    and split.no.sum() > 0
+    and every label, count in @counts {
+      split.yes[label] == count_answering(@seen, split.question, true, label)
+        and split.no[label] == count_answering(@seen, split.question, false, label)
+        and split.yes[label] + split.no[label] == count
+    }
+}
+
+// Whether the gain is this question's and no other's is higher, and the rival's gain is the highest
+// about any other field.
+spec fn Tallies.is_won_by(self, question: Question, found: Evidence) -> Bool {
+  opaque
+
+  has_rival = any field in 0..@fields.size {
+    field != question.field and @has_gain(field, found.rival_gain)
+  }
+
+  @gain_of(question) is some(gain)
+    and gain == found.gain
+    and (has_rival or found.rival_gain == 0.0)
+    and every field in 0..@fields.size {
+      @gains_at_most(field, found.gain)
+        and (field == question.field or @gains_at_most(field, found.rival_gain))
+    }
+}
+
+spec fn Tallies.has_gain(self, field: Size, wanted: F64) -> Bool {
+  any test: Test {
+    @gain_of(Question { field, test }) is some(gain) and gain == wanted
+  }
+}
+
+// Whether no question that these tallies can score about a field gains more than this.
+spec fn Tallies.gains_at_most(self, field: Size, most: F64) -> Bool {
+  every at: Size {
+    if @gain_at(field, at) is some(gain) { gain <= most }
+  }
+}
+
+// The gain of asking for one of a field's categories, or of cutting it between two of its bins.
+spec fn Tallies.gain_at(self, field: Size, at: Size) -> Gain? {
+  opaque
+
+  match try @fields.get(field) {
+    :numeric(histogram) if at + 1 < histogram.bins.size =>
+      @gain_of(Question { field, test: :at_most(histogram.bins[at].high) })
+    :categorical(rows) if at < rows.row_count => @gain_of(Question { field, test: :equals(at) })
+    else => none
+  }
+}
+
+// A question's gain, worked out from the examples themselves.
+spec fn Tallies.gain_of(self, question: Question) -> Gain? {
+  information_gain(@counts, @passing(question))
+}
+
+spec fn Tallies.passing(self, question: Question) -> List<Size> {
+  range_list(0, @counts.size)
+    .map(label => Size.of(count_answering(@seen, question, true, label)) else 0)
+}

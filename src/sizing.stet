@@ -1,0 +1,61 @@
+// How much memory a leaf's tallies hold, and how much they're charged for.
+
+part of tallies
+
+// Whether these tallies have a count for each label, and a row for each category or bin.
+pub spec fn Tallies.is_made_for(self, schema: Schema, bins: BinLimit) -> Bool {
+  @counts.size == schema.labels.size
+    and @fields.size == schema.fields.size
+    and every at, tally in @fields {
+      match schema.fields[at].kind {
+        :numeric => tally is :numeric(histogram) and histogram.limit == bins
+        :categorical(names) => tally is :categorical(rows) and rows.row_count == names.size
+      }
+    }
+}
+
+// The bytes in these tallies' lists, at 8 for a count and 32 for a bin. A histogram keeps room for
+// one bin over its limit.
+pub spec fn Tallies.held_bytes(self) -> Int {
+  8 * @counts.size + @fields.sum(tally => tally.held_bytes())
+}
+
+spec fn FieldTally.held_bytes(self) -> Int {
+  match self {
+    :numeric(histogram) => 8 * histogram.rows.cells.size + 32 * (histogram.limit + 1)
+    :categorical(rows) => 8 * rows.cells.size
+  }
+}
+
+// What `held_bytes` comes to, for any tallies that are made for this schema.
+pub spec fn planned_bytes(schema: Schema, bins: BinLimit) -> Int {
+  8 * schema.labels.size
+    + schema.fields.sum(field => field_bytes(field.kind, schema.labels.size, bins))
+}
+
+spec fn field_bytes(kind: Kind, labels: Int, bins: Int) -> Int {
+  match kind {
+    :numeric => 8 * ((bins + 1) * labels) + 32 * (bins + 1)
+    :categorical(names) => 8 * (names.size * labels)
+  }
+}
+
+// An allowance for a record and the headers of its lists.
+const overhead_bytes = 128
+
+// The most memory that one leaf's tallies take, however many examples they count.
+pub fn tallies_bytes(schema: Schema, bins: BinLimit) -> i128 {
+  claim 4 * result >= 5 * planned_bytes(schema, bins)
+
+  row_bytes = i128(schema.labels.size) * count_bytes
+  var bytes = overhead_bytes + row_bytes
+  for field in schema.fields {
+    bytes += overhead_bytes + match field.kind {
+      :numeric => histogram_bytes(bins, schema.labels.size)
+      :categorical(categories) => i128(categories.size) * row_bytes
+    }
+  }
+
+  // The allocator rounds each list up to one of its own sizes, which adds as much as a quarter.
+  bytes + bytes / 4
+}
