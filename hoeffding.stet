@@ -147,7 +147,7 @@ pub fn Tree.learn(edit self, values: [Value], label: Str) -> Prediction? fails B
 
   // The leaves are reviewed when that's due, and after a split.
   claim if succeeds {
-    share_out called or (@examples < @next_review == old @next_review and Tree.split never called)
+    Tree.review called or (@examples < @next_review == old @next_review and Tree.split never called)
   }
 
   example = @schema.read(values)
@@ -167,7 +167,7 @@ fn Tree.absorb(edit self, place: Place, example: [Reading], label: Size) {
   claim @examples == old @examples + 1 and identical(@options, old @options)
   claim Leaf.tally.calls.size == 1
   claim Tree.split called or identical(@shape, old @shape)
-  claim share_out called
+  claim Tree.review called
     or (@examples < @next_review == old @next_review and Tree.split never called)
 
   @examples += 1
@@ -267,7 +267,7 @@ fn Tree.split(edit self, place: Place, split: Split) {
 pub fn Tree.set_max_tally_bytes(edit self, bytes: Size) fails BudgetTooSmall {
   claim fails == (bytes < @leaf_bytes)
   claim if fails { identical(self, old self) }
-  claim if succeeds { @options.max_tally_bytes == bytes and share_out called }
+  claim if succeeds { @options.max_tally_bytes == bytes and Tree.review called }
 
   if bytes < @leaf_bytes { fail BudgetTooSmall { needed_bytes: @leaf_bytes } }
   @review(bytes)
@@ -275,6 +275,8 @@ pub fn Tree.set_max_tally_bytes(edit self, bytes: Size) fails BudgetTooSmall {
 
 // Sets the memory budget, and gives it to the most promising leaves.
 fn Tree.review(edit self, budget: Size) {
+  claim share_out.calls.size == 1
+
   // As many leaves are active as the budget has room for, so long as any could split.
   claim @active_leaves()
     == if @node_count() + 2 > @options.max_nodes {
