@@ -31,5 +31,7 @@
   1,000 examples, or twice the node count if that's more. Among equals, an active leaf stays active.
 - A leaf has no promise while its examples have all had the same values, since nothing can divide them.
 - Once the node budget has no room for a split, every leaf is suspended.
+- `leaf_bytes` is the most that a leaf's tallies take, including the allocator's rounding, so a full
+  budget may use less than it allows.
 - A memory budget that can't hold one leaf's tallies is refused.
 - A part of the tree whose leaves all predict one label is a single rule, with their counts added up.

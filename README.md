@@ -58,7 +58,7 @@ wasn't declared. If a category can be unknown, declare one for that.
 | `check_every` | 200 | How many examples a leaf tallies between attempts to split. |
 | `bins` | 32 | How many bins a leaf has for each numeric field, from 2 up. They follow the data, so you give no range. |
 | `max_nodes` | 10,000 | The node budget, for branches and leaves together. |
-| `max_tally_bytes` | 32 MiB | The memory budget for tallies, of which each active leaf takes `leaf_bytes`. The nodes themselves are extra. |
+| `max_tally_bytes` | 32 MiB | The memory budget for tallies, of which each active leaf is charged `leaf_bytes`. The nodes themselves are extra. |
 
 A question is "is this number at most t?" or "is this category c?", and is scored by its information
 gain. The bound is √(R² ln(1/δ) / 2n), where n is the examples in the leaf's tallies and R is log₂ of
@@ -71,24 +71,51 @@ undoes a split or forgets, so it suits a stream whose pattern doesn't change.
 bench/main.stet times a stream with ten fields. Ten million examples took 20 s on one core, in 22 MB.
 
 ## What's proved
+These hold for every call that returns. That no call panics is only tested.
+
+**Splits**
 - A leaf splits only if its tallies hold two different labels, and its best question leads by more
-  than the bound or the bound is below the tie limit. Working out the gains and the bound, and
-  choosing the best question, are only tested.
+  than the bound or the bound is below the tie limit.
+- The gain behind a split is that of the question it asks, on the examples in the leaf's tallies. No
+  category, and no cut between two bins, gains more, and its lead is measured against all of those
+  in the other fields. The formulas for a gain and for the bound are only tested.
+- A split divides those examples between two new leaves. Each is counted on the side that its answer
+  leads to, and neither side is empty.
+
+**Examples**
+- `learn` accepts an example exactly when its values and label fit the declarations. A refused
+  example changes nothing.
 - `learn` returns just what `predict` would have returned before it, and counts the example as correct
   exactly when that was its label.
-- Each example is counted by the leaf that it leads to, under its own label, and no other leaf's
-  label counts change. The examples counted by all leaves, past and present, add up to `examples`.
-- A refused example changes nothing.
+- An example follows its answers from the root to one leaf, which counts it under its own label. No
+  other leaf's label counts change. The examples counted by all leaves, past and present, add up to
+  `examples`.
+- If that leaf is active, the example also goes into its tally for every field, once, and into no
+  other leaf's. The counts are exact for each category and at each cut, however the bins have merged.
+  A leaf only loses its tallies when it splits or a review suspends it.
+
+**Budgets**
 - The tree never has more than `max_nodes` nodes.
-- The active leaves, at `leaf_bytes` each, never exceed `max_tally_bytes`. `leaf_bytes` itself is an
-  estimate, which was compared with a real process by hand.
+- The active leaves, at `leaf_bytes` each, never exceed `max_tally_bytes`. Nor do the counts and bins
+  in their tallies, at 8 and 32 bytes each with a quarter added for the allocator. That a real
+  process takes no more is only tested.
+- Each active leaf has room for just the `bins` that you asked for. No option changes, unless you
+  call `set_max_tally_bytes`.
+- The leaves are reviewed after each split and change of budget, and at least every 1,000 examples,
+  or twice the node count if that's more. A review activates as many as the budget has room for, or
+  none if the tree is full. It frees memory before it takes more, and leaves no suspended leaf with
+  more promise than an active one. Working out a leaf's promise is only tested.
 
 ## What's only tested
-- Which leaf an example leads to, that a leaf does split when it should, and that the least promising
-  leaves are the ones suspended. Each is compared with a plain tree that keeps all its examples.
-- That a numeric field's counts are exact at every threshold.
-- That the rules agree with the predictions.
-- Which examples and declarations are refused.
+- That a leaf does split when it should, which bins are merged, what a leaf predicts and how promising
+  it is. Each is compared with a plain tree that keeps all its examples, with from 2 to 50 bins.
+- The gain, against the fall in entropy, and the bound, against Hoeffding's inequality.
+- That the tallies' real memory is within the budget. A test counts what they ask the heap for, and
+  test/memory.stet measures a native process. Another target's allocator may round differently.
+- That the rules agree with the predictions, and print their thresholds exactly.
+- Which declarations are refused, and which reason a refusal gives.
 
-Indexes, overflow and the options' ranges are checked at run time. An option that's out of range is a
-panic, so check one from outside first, as with `Probability.of(x)`.
+## What's checked at run time
+Indexes, overflow and the options' ranges are checked on every call, as is that no gain or promise is
+a NaN. An option that's out of range is a panic, so check one from outside first, as with
+`Probability.of(x)`.
