@@ -67,3 +67,17 @@ test "tallies ask for the memory that they're charged for, and no more as they f
     expect sim.bytes_allocated(() => tallies.add(example, n % label_count)) == 0
   }
 }
+
+test "a copy of full tallies stays within what it's charged when it counts a new number" {
+  schema = Schema([Field.numeric("x")], ["a", "b"])
+  var original = Tallies(schema, 32), copied: Tallies? = none
+  for n in 0..32 { original.add([:number(F64(n))], 0) }
+
+  asked = sim.bytes_allocated(() => {
+    copied = copy original
+    if edit copied is some(tallies) { tallies.add([:number(99.0)], 0) }
+  })
+
+  expect asked * 5 / 4 <= tallies_bytes(schema, 32)
+  expect original.counts == [32, 0] and copied?.counts == [33, 0]
+}
