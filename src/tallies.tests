@@ -81,3 +81,26 @@ test "a copy of full tallies stays within what it's charged when it counts a new
   expect asked * 5 / 4 <= tallies_bytes(schema, 32)
   expect original.counts == [32, 0] and copied?.counts == [33, 0]
 }
+
+test "a copy stays within its charge as it fills, however full the tallies were" {
+  (bins, label_count) = (BinLimit(each(2, 3, 5, 32, 33, 100)), each(1, 3))
+  copied_at = each(0..=bins + 1)
+  fields: List<Field> = [Field.numeric("x"), Field.categorical("c", names(3)), Field.numeric("y")]
+  schema = Schema(fields, names(label_count))
+  examples = List.filled_by(2 * bins + 2, n => {
+    [Reading.number(F64(n)), :category(n % 3), :number(F64(n / 2))]
+  })
+
+  var original = Tallies(schema, bins), copied: Tallies? = none
+  for example in examples[..copied_at] { original.add(example, 0) }
+
+  // When a list grows, only the difference is counted. So this is all that the copy ends up with.
+  asked = sim.bytes_allocated(() => {
+    copied = copy original
+    edit tallies = copied else panic("the tallies were copied")
+    for example in examples[copied_at..] { tallies.add(example, 0) }
+  })
+
+  expect asked * 5 / 4 <= tallies_bytes(schema, bins)
+  expect original.counts.sum() == copied_at and copied?.counts.sum() == examples.size
+}

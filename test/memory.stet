@@ -50,6 +50,21 @@ fn measured_tree(kinds: [Kind], label_count: Size, bins: BinLimit) -> Tree {
   tree
 }
 
+// Copies a tree of numeric fields whose bins are full, and goes on teaching the copy. What it takes
+// includes its nodes, which the budget doesn't have to cover.
+fn measured_copy(original: Tree, field_count: Size) {
+  before = memory_in_use()
+  var tree = copy original, rng = random.new(2)
+  for _ in 0..100_000 {
+    _ = tree.learn(List.filled_by(field_count, _ => Value.number(rng.float())), "0")
+  }
+
+  taken = memory_in_use() - before
+  what = "a copy with {tree.active_leaves()} active leaves took {taken} bytes of a budget of {tree.options.max_tally_bytes}"
+  Console.print(what)
+  if taken > tree.options.max_tally_bytes { fail Broken { what } }
+}
+
 fn main() {
   numbers = List.filled(8, Kind.numeric)
 
@@ -63,5 +78,6 @@ fn main() {
     measured_tree(List.filled(4, Kind.categorical(names(130))), 4, 32),
   ]
 
-  Console.print("{trees.size} trees kept to their budgets")
+  measured_copy(trees[0], numbers.size)
+  Console.print("{trees.size} trees and a copy kept to their budgets")
 }
