@@ -107,7 +107,7 @@ fn Tallies.best_about(self, field: Size) -> Candidate? {
     test = @fields[field].next_test(at, edit yes)
     prove yes == @passing(Question { field, test })
     prove if @fields[field] is :numeric(histogram) {
-      yes == @passing(Question { field, test: :at_most(histogram.bins[at].high) })
+      yes == @passing(Question { field, test: :at_most(histogram.bins.items()[at].high) })
     }
 
     prove identical(@gain_at(field, at), @gain_of(Question { field, test }))

@@ -7,6 +7,7 @@
 
 import ./count_table { CountTable }
 import ./counts { add_to, count_bytes }
+import ./fixed_list { FixedList }
 
 pub type BinLimit = Size where it >= 2
 
@@ -19,24 +20,25 @@ pub data Sample { number: F64, label: Size }
 
 pub type Histogram {
   pub readonly limit: BinLimit,
-  pub readonly bins: List<Bin>,
-  // There's a row of counts for each bin, and one for a bin too many.
+  // These both have room for a bin too many.
+  pub readonly bins: FixedList<Bin>,
   pub readonly rows: CountTable,
   free_row: Size = 0,
   pub readonly seen: ProofOnly<List<Sample>> = proof_only([]),  // All that it was given.
 }
-  claim @bins.size <= @limit and @rows.row_count == @limit + 1
-  claim counts_exactly(@bins, @rows, @seen)
+  claim @bins.size <= @limit and @bins.capacity() == @rows.row_count == @limit + 1
+  claim counts_exactly(@bins.items(), @rows, @seen)
 
   // Rows are used in order until the bins are full, and then a merge frees one.
   claim @free_row <= @limit and (@bins.size == @limit or @free_row == @bins.size)
-  claim is_free(@free_row, @bins, @rows)
-  claim @bins.size == @limit or every row in @free_row..=@limit { is_free(row, @bins, @rows) }
+  claim is_free(@free_row, @bins.items(), @rows)
+  claim @bins.size == @limit
+    or every row in @free_row..=@limit { is_free(row, @bins.items(), @rows) }
 
 // This leaves out `seen`, which only proofs can read.
 pub Histogram is Equal {
   fn equals(self, other: Histogram) -> Bool {
-    @bins == other.bins and @rows == other.rows and @free_row == other.free_row
+    @bins.items() == other.bins.items() and @rows == other.rows and @free_row == other.free_row
   }
 }
 
@@ -82,8 +84,7 @@ pub spec fn count_at_most(seen: [Sample], high: F64, label: Int) -> Int {
 pub fn Histogram.new(limit: BinLimit, label_count: Size) -> Histogram {
   claim result.limit == limit and result.rows.label_count == label_count and result.seen.is_empty()
 
-  var bins = List<Bin>()
-  bins.reserve(limit + 1)
+  bins = FixedList(limit + 1, Bin { low: 0.0, high: 0.0, size: 0, row: 0 })
   Histogram { limit, bins, rows: CountTable(limit + 1, label_count) }
 }
 
@@ -98,16 +99,16 @@ pub fn Histogram.add(edit self, number: F64, label: Size) {
   claim identical(@seen, old @seen + [Sample { number, label }])
   claim @limit == old @limit and @rows.label_count == old @rows.label_count
 
-  at = @bins.partition_point(bin => bin.high < number)
-  if at == @bins.size or number < @bins[at].low {
+  at = @bins.items().partition_point(bin => bin.high < number)
+  if at == @bins.size or number < @bins.items()[at].low {
     @bins.insert(at, Bin { low: number, high: number, size: 0, row: @free_row })
     @free_row = @bins.size
   }
 
-  count_in_bin(edit @bins, edit @rows, at, number, label, @seen)
+  count_in_bin(edit @bins.items(), edit @rows, at, number, label, @seen)
   @seen = proof_only(@seen + [Sample { number, label }])
   if @bins.size > @limit {
-    @free_row = merge_pair(edit @bins, edit @rows, smallest_pair(@bins), @seen)
+    @free_row = merge_pair(edit @bins, edit @rows, smallest_pair(@bins.items()), @seen)
   }
 }
 
@@ -145,21 +146,23 @@ fn pair_size(bins: [Bin], at: Size) -> Int { bins[at].size + bins[at + 1].size }
 
 // Merges a bin with the one above it, and returns the row that this frees.
 fn merge_pair(
-  edit bins: List<Bin>,
+  edit bins: FixedList<Bin>,
   edit rows: CountTable,
   at: Size,
   seen: ProofOnly<List<Sample>>,
 ) -> Size {
-  proved require counts_exactly(bins, rows, seen)
+  proved require counts_exactly(bins.items(), rows, seen)
 
-  claim counts_exactly(bins, rows, seen) and bins.size == old bins.size - 1
+  claim counts_exactly(bins.items(), rows, seen) and bins.size == old bins.size - 1
+  claim bins.capacity() == (old bins).capacity()
   claim rows.row_count == old rows.row_count and rows.label_count == old rows.label_count
-  claim result < rows.row_count and is_free(result, bins, rows)
+  claim result < rows.row_count and is_free(result, bins.items(), rows)
 
   upper = bins.remove(at + 1)
-  bins[at].high = upper.high
-  bins[at].size += upper.size
-  rows.move_row(upper.row, bins[at].row)
+  edit lower = bins.items()[at]
+  lower.high = upper.high
+  lower.size += upper.size
+  rows.move_row(upper.row, lower.row)
   upper.row
 }
 
@@ -171,19 +174,23 @@ pub fn Histogram.gap_count(self) -> Size { max(@bins.size - 1, 0) }
 pub fn Histogram.next_threshold(self, gap: Size, edit at_most: [Size]) -> F64 {
   claim if @counts_bins(gap, old at_most) { @counts_bins(gap + 1, at_most) }
   claim every label in 0..at_most.size {
-    count_at_most(@seen, result, label) == count_at_most(@seen, @bins[gap].high, label)
+    count_at_most(@seen, result, label) == count_at_most(@seen, @bins.items()[gap].high, label)
   }
 
-  below = @bins[gap]
+  below = @bins.items()[gap]
   add_to(edit at_most, @rows.row(below.row))
-  threshold_between(below.high, @bins[gap + 1].low)
+  threshold_between(below.high, @bins.items()[gap + 1].low)
 }
 
 // Whether these are the counts by label of the samples in the first `size` bins.
 pub spec fn Histogram.counts_bins(self, size: Int, counts: [Size]) -> Bool {
   every label, count in counts {
     count
-      == if @bins.get(size - 1) is some(top) { count_at_most(@seen, top.high, label) } else { 0 }
+      == if @bins.items().get(size - 1) is some(top) {
+        count_at_most(@seen, top.high, label)
+      } else {
+        0
+      }
   }
 }
 

@@ -54,7 +54,7 @@ test "the bins spread over the data, in whatever order it comes" {
   }
 
   // An even share would be 100.
-  expect histogram_of(32, examples).bins.all(bin => bin.size < 300)
+  expect histogram_of(32, examples).bins.items().all(bin => bin.size < 300)
 }
 
 test "a threshold is short, and stays in its gap at the extremes" {

@@ -62,7 +62,7 @@ spec fn Tallies.gain_at(self, field: Size, at: Size) -> Gain? {
 
   match try @fields.get(field) {
     :numeric(histogram) if at + 1 < histogram.bins.size =>
-      @gain_of(Question { field, test: :at_most(histogram.bins[at].high) })
+      @gain_of(Question { field, test: :at_most(histogram.bins.items()[at].high) })
     :categorical(rows) if at < rows.row_count => @gain_of(Question { field, test: :equals(at) })
     else => none
   }

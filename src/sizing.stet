@@ -14,15 +14,14 @@ pub spec fn Tallies.is_made_for(self, schema: Schema, bins: BinLimit) -> Bool {
     }
 }
 
-// The bytes in these tallies' lists, at 8 for a count and 32 for a bin. A histogram keeps room for
-// one bin over its limit.
+// The bytes in these tallies' lists, at 8 for a count and 32 for a bin.
 pub spec fn Tallies.held_bytes(self) -> Int {
   8 * @counts.size + @fields.sum(tally => tally.held_bytes())
 }
 
 spec fn FieldTally.held_bytes(self) -> Int {
   match self {
-    :numeric(histogram) => 8 * histogram.rows.cells.size + 32 * (histogram.limit + 1)
+    :numeric(histogram) => 8 * histogram.rows.cells.size + 32 * histogram.bins.capacity()
     :categorical(rows) => 8 * rows.cells.size
   }
 }
