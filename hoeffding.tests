@@ -149,6 +149,40 @@ test "a tree with memory for one leaf's tallies still learns the rule" {
   expect tree.accuracy() is some(accuracy) and accuracy > 0.87
 }
 
+// A machine is mostly idle, with a load of 0 and a label that's down to chance. When it's working,
+// its load decides the label. At each of the `strays`, it reports some small load while it's idle.
+fn machine(strays: [Int], seed: Int) -> Tree {
+  var tree = Tree([Field.numeric("load")], ["off", "standby", "smooth", "rough"])
+  var rng = random.new(seed)
+  tree.set_max_tally_bytes(tree.leaf_bytes)
+  for n in 0..30_000 {
+    if strays.has(n) { _ = tree.learn([:number(F64(n) / 1e6)], "off") }
+    if rng.chance(0.7) {
+      _ = tree.learn([:number(0.0)], if rng.chance(0.6) { "off" } else { "standby" })
+    } else {
+      load = rng.between(1, 8)
+      _ = tree.learn([:number(F64(load))], label_under(load))
+    }
+  }
+
+  tree
+}
+
+fn label_under(load: Int) -> Str {
+  if (load - 1) % 4 < 2 { "smooth" } else { "rough" }
+}
+
+fn Tree.knows_the_machine(self) -> Bool {
+  List
+    .filled_by(8, n => n + 1)
+    .all(load => @predict([:number(F64(load))])?.label == label_under(load))
+}
+
+test "one stray example doesn't stop a tree that's short of memory from learning" {
+  expect machine([], 1).knows_the_machine()
+  expect machine([1500], 1).knows_the_machine()
+}
+
 test "a suspended leaf that starts to make mistakes resumes at the next review" {
   var tree = sailing(Options { max_tally_bytes: sailing().leaf_bytes })
   for _ in 0..100 {
