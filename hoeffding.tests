@@ -183,6 +183,13 @@ test "one stray example doesn't stop a tree that's short of memory from learning
   expect machine([1500], 1).knows_the_machine()
 }
 
+test "nor do a few, whenever they come" {
+  seed = each(0..24)
+  var rng = random.new(seed)
+  strays = List.filled_by(rng.between(1, 4), _ => rng.below(4000))
+  expect machine(strays, seed).knows_the_machine()
+}
+
 test "a suspended leaf that starts to make mistakes resumes at the next review" {
   var tree = sailing(Options { max_tally_bytes: sailing().leaf_bytes })
   for _ in 0..100 {
