@@ -29,7 +29,9 @@
   its own count toward a split.
 - Which leaves are active is reviewed after each split and each change of budget, and otherwise every
   1,000 examples, or twice the node count if that's more. Among equals, an active leaf stays active.
-- A leaf has no promise while its examples have all had the same values, since nothing can divide them.
+- A leaf's promise is the share of the stream that it gets wrong, but no more than the share that
+  differs from its usual values, since nothing can divide identical examples. That second share is an
+  estimate, which may be up to double.
 - Once the node budget has no room for a split, every leaf is suspended.
 - `leaf_bytes` is the most that a leaf's tallies take, including the allocator's rounding, so a full
   budget may use less than it allows.

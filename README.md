@@ -64,9 +64,10 @@ A question is "is this number at most t?" or "is this category c?", and is score
 gain. The bound is √(R² ln(1/δ) / 2n), where n is the examples in the leaf's tallies and R is log₂ of
 the number of labels among them.
 
-When memory is short, the leaves that get the least of the stream wrong are suspended. They lose
-their tallies, but still count labels and predict, and resume if they become promising. The tree never
-undoes a split or forgets, so it suits a stream whose pattern doesn't change.
+When memory is short, the leaves where a split could put the least of the stream right are
+suspended. They lose their tallies, but still count labels and predict, and resume if they become
+promising. The tree never undoes a split or forgets, so it suits a stream whose pattern doesn't
+change.
 
 bench/main.stet times a stream with ten fields. Ten million examples took 20 s on one core, in 22 MB.
 

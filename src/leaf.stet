@@ -9,8 +9,14 @@ import ./question { Question, Seen, count_answering }
 import ./schema { Reading, Schema }
 import ./tallies { Tallies }
 
-// Whether a leaf's examples have differed in any field. While they're alike, it keeps their hash.
-type Variety = no_examples | alike(u64) | varied
+// The values that most of a leaf's examples have, if there are any, found by Boyer and Moore's
+// majority vote. At least `lead` examples have had this hash.
+type Usual { hash: u64 = 0, lead: Size = 0 }
+
+fn Usual.count(edit self, hash: u64) {
+  if @lead == 0 { @hash = hash }
+  if hash == @hash { @lead += 1 } else { @lead -= 1 }
+}
 
 // This rules out a NaN, which couldn't be ranked.
 pub type Share = F64 where it >= 0.0
@@ -20,7 +26,7 @@ pub type Leaf {
   pub readonly votes: List<Size>,
   votes_since: Size,
   pub readonly tallied: Size = 0,  // How many examples have ended at this leaf.
-  variety: Variety = :no_examples,
+  usual: Usual = Usual {},
   pub readonly tallies: Tallies? = none,
   pub readonly tallies_since: Size = 0,
 }
@@ -64,26 +70,26 @@ pub fn Leaf.tally(edit self, example: [Reading], label: Size) {
   @votes[label] += 1
   @tallied += 1
   if edit @tallies is some(tallies) { tallies.add(example, label) }
-
-  match @variety {
-    :no_examples => @variety = :alike(hash_of(example))
-    :alike(hash) => if hash != hash_of(example) { @variety = :varied }
-    :varied => {}
-  }
+  @usual.count(hash_of(example))
 }
 
 // The most that splitting could add to the tree's accuracy: the share of the whole stream that
-// comes here and has another label than the majority's.
+// comes here and has another label than the majority's, or unusual values if that's less.
 pub fn Leaf.promise(self, now: Size) -> Share {
-  // No question can divide identical examples. If their noise counted as promise, this leaf could
-  // hold its memory forever, and keep it from one that would grow.
-  if @variety is :alike(_) { return 0.0 }
+  counted = @votes.sum()
+  var fixable = F64(counted - (@votes.max() else 0))
 
-  mistakes = @votes.sum() - (@votes.max() else 0)
-  if mistakes == 0 { 0.0 } else { F64(mistakes) / F64(now - @votes_since) }
+  // No question can divide identical examples, so splits gain no more than the others are worth. If
+  // noise counted as promise, this leaf could hold its memory forever, and keep it from one that
+  // would grow. Its own examples stand in for those that it inherited.
+  if @tallied > 0 {
+    fixable = min(fixable, F64(counted) * F64(@tallied - @usual.lead) / F64(@tallied))
+  }
+
+  if fixable == 0.0 { 0.0 } else { fixable / F64(now - @votes_since) }
 }
 
-// A collision can only lower a leaf's promise, until an example with another hash arrives.
+// A collision makes two examples seem alike, which only affects a leaf's promise.
 fn hash_of(example: [Reading]) -> u64 {
   var hash: u64 = 0
   for reading in example {

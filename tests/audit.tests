@@ -131,10 +131,30 @@ fn PlainLeaf.child(self, ask: Ask, answer: Bool) -> PlainLeaf {
   PlainLeaf { path: @path + [(ask, answer)], inherited, since: @tallied_since }
 }
 
+// Pairs each example off with an earlier one that differs, and counts those that found a partner.
+fn paired_off(examples: [Example]) -> Int {
+  var waiting = List<Example>()
+  for example in examples {
+    if waiting.last() is some(earlier) and earlier.values != example.values {
+      waiting.pop()
+    } else {
+      waiting.push(example)
+    }
+  }
+
+  examples.size - waiting.size
+}
+
 fn PlainLeaf.promise(self, now: Int) -> F64 {
-  if not @own.is_empty() and @own.all(example => example.values == @own[0].values) { return 0.0 }
   votes = @votes().sorted()
-  F64(votes[0] + votes[1]) / F64(max(now - @since, 1))
+  mistakes = F64(votes[0] + votes[1])
+  unusual = if @own.is_empty() {
+    mistakes
+  } else {
+    F64(votes.sum() * paired_off(@own)) / F64(@own.size)
+  }
+
+  min(mistakes, unusual) / F64(max(now - @since, 1))
 }
 
 // Checks that the leaves that are active after a review are the most promising.
