@@ -47,12 +47,19 @@ test "a question that doesn't change the label is left out" {
     == ["if wind <= 25 then sail (8 of 11)", "if wind > 25 then stay (2 of 2)"]
 }
 
+fn printed(limit: Limit) -> Text { "{Condition { field: "answer", limit }}" }
+
+test "a category isn't mistaken for ruling out others" {
+  expect printed(:exactly("not married")) != printed(:none_of(["married"]))
+  expect printed(:exactly("neither agree nor disagree")) != printed(:none_of(["agree", "disagree"]))
+}
+
 type Threshold = F64 where it.is_finite()
 
 fn expect_printed_exactly(low: F64, high: F64) {
   limit = each(Limit.at_most(high), Limit.above(low), Limit.between(low, high))
-  printed = "{Condition { field: "x", limit }}".words().filter_map(word => word.to_float())
-  expect printed == match limit {
+  numbers = printed(limit).words().filter_map(word => word.to_float())
+  expect numbers == match limit {
     :at_most(_) => [high]
     :above(_) => [low]
     else => [low, high]
