@@ -36,4 +36,7 @@
 - `leaf_bytes` is the most that a leaf's tallies take, including the allocator's rounding, so a full
   budget may use less than it allows.
 - A memory budget that can't hold one leaf's tallies is refused.
+- A printed rule puts a name in quotes, escaped as in JSON, if it has one of the rule's own words, as
+  in `status is "not married"`. So it does if the name is empty, or has a quote, a control character
+  or any spacing other than single spaces between words.
 - A part of the tree whose leaves all predict one label is a single rule, with their counts added up.

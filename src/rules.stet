@@ -1,5 +1,7 @@
 // Turns a tree into rules for people to read.
 
+import json
+
 import ./leaf { Leaf }
 import ./prediction { Prediction, prediction_from }
 import ./question { Question }
@@ -23,21 +25,38 @@ Rule is Shown {
     conditions = @conditions.map(condition => "{condition}").join(" and ")
     opening = if @conditions.is_empty() { "always" } else { "if {conditions} then" }
     support = "{@prediction.votes.with_commas()} of {@prediction.examples.with_commas()}"
-    "{opening} {@prediction.label} ({support})"
+    "{opening} {written(@prediction.label)} ({support})"
   }
 }
 
 Condition is Shown {
   fn text(self) -> Text {
+    field = written(@field)
     match @limit {
-      :at_most(high) => "{@field} <= {high}"
-      :above(low) => "{@field} > {low}"
-      :between(low, high) => "{low} < {@field} <= {high}"
-      :exactly(category) => "{@field} is {category}"
-      :none_of([category]) => "{@field} is not {category}"
-      :none_of(categories) => "{@field} is neither {categories.join(" nor ")}"
+      :at_most(high) => "{field} <= {high}"
+      :above(low) => "{field} > {low}"
+      :between(low, high) => "{low} < {field} <= {high}"
+      :exactly(category) => "{field} is {written(category)}"
+      :none_of([category]) => "{field} is not {written(category)}"
+      :none_of(categories) => "{field} is neither {categories.map(written).join(" nor ")}"
     }
   }
+}
+
+const rule_words: List<Text> = [
+  "always", "if", "and", "then", "is", "not", "neither", "nor", "<", "<=", ">",
+]
+
+// Quotes a name that could be taken for part of the rule, or whose ends would be hard to see.
+fn written(name: Str) -> Text {
+  if name.split(' ').all(is_plain_word) { name } else { json.quote(name) }
+}
+
+fn is_plain_word(word: Str) -> Bool {
+  not word.is_empty()
+    and not rule_words.has(word)
+    and not word.char_list()
+      .any(char => char == '"' or char.is_space() or char.is_unsafe_to_print())
 }
 
 // There's one rule for each largest part of the tree whose leaves all predict the same label.

@@ -57,6 +57,13 @@ test "a category isn't mistaken for ruling out others" {
   expect printed(:exactly("neither agree nor disagree")) != printed(:none_of(["agree", "disagree"]))
 }
 
+test "only a name that could mislead is quoted" {
+  expect printed(:exactly("no answer")) == "answer is no answer"
+  expect printed(:exactly("<=50K")) == "answer is <=50K"
+  expect printed(:exactly("not married")) == `answer is "not married"`
+  expect printed(:none_of(["", "café"])) == `answer is neither "" nor café`
+}
+
 type Threshold = F64 where it.is_finite()
 
 fn expect_printed_exactly(low: F64, high: F64) {
