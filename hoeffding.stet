@@ -68,6 +68,7 @@ pub type Tree {
   claim every pub method {
     identical(@options, Options { ..old @options, max_tally_bytes: @options.max_tally_bytes })
   }
+  claim every pub method { identical(@schema, old @schema) }
   claim every pub method { Tree.split called or identical(@shape, old @shape) }
   claim @leaves.count(leaf => leaf.is_active()) <= @options.max_tally_bytes / @leaf_bytes
   claim @examples == @retired + @leaves.sum(leaf => leaf.tallied)
@@ -99,6 +100,9 @@ pub fn Tree.new(
   options: Options = Options {},
 ) -> Tree fails BadSchema | BudgetTooSmall {
   claim if succeeds { identical(result.options, options) and result.examples == 0 }
+  claim if succeeds {
+    result.schema.fields == old fields and result.schema.labels == old labels
+  }
 
   declared = Schema(fields, labels)
   needed_bytes = tallies_bytes(declared, options.bins)
@@ -268,6 +272,15 @@ pub fn Tree.set_max_tally_bytes(edit self, bytes: Size) fails BudgetTooSmall {
   claim fails == (bytes < @leaf_bytes)
   claim if fails { identical(self, old self) }
   claim if succeeds { @options.max_tally_bytes == bytes and Tree.review called }
+
+  // Nothing that was learned is lost, except for the tallies of the leaves that end up suspended.
+  claim @examples == old @examples and @correct == old @correct and @leaves.size == old @leaves.size
+  claim every at, leaf in @leaves {
+    was = (old @leaves)[at]
+    leaf.votes == was.votes
+      and leaf.tallied == was.tallied
+      and (not leaf.is_active() or identical(leaf.seen(), was.seen()))
+  }
 
   if bytes < @leaf_bytes { fail BudgetTooSmall { needed_bytes: @leaf_bytes } }
   @review(bytes)
