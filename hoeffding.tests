@@ -444,3 +444,38 @@ test "the rules agree with the predictions when several fields are of each kind"
     expect met.size == 1 and tree.predict(values)?.label == met[0].prediction.label
   }
 }
+
+type Finite = F64 where it.is_finite()
+
+test "the rules agree with the predictions for any numbers, at the edges of every option" (
+  drawn: List<Finite>,
+  seed: u32,
+) {
+  var rng = random.new(seed)
+  (huge, tiny) = (F64.max_value(), 0.0.nextafter(1.0))
+  winds = drawn.map(wind => F64(wind))
+    + [-huge, huge, huge.nextafter(0.0), -tiny, -0.0, 0.0, tiny, 1.0, 1.0.nextafter(2.0)]
+  var tree = sailing(Options {
+    doubt: [tiny, 0.5, 1.0.nextafter(0.0)][rng.below(3)],
+    tie_limit: [0.0, 1.0, huge][rng.below(3)],
+    check_every: rng.between(1, 3),
+    bins: [2, 3, 32][rng.below(3)],
+    max_nodes: [1, 8, 1 << 56][rng.below(3)],
+  })
+
+  for _ in 0..150 {
+    values = day(winds[rng.below(winds.size)], if rng.chance(0.5) { "clear" } else { "rain" })
+    _ = tree.learn(values, if rng.chance(0.5) { "sail" } else { "stay" })
+    if rng.chance(0.05) {
+      tree.set_max_tally_bytes([tree.leaf_bytes, 1 << 56][rng.below(2)])
+    }
+  }
+
+  learned = tree.rules()
+  for wind in winds {
+    for sky in ["clear", "rain"] {
+      met = learned.filter(rule => rule.conditions.all(condition => meets(condition, wind, sky)))
+      expect met.size == 1 and tree.predict(day(wind, sky))?.label == met[0].prediction.label
+    }
+  }
+}
