@@ -8,6 +8,21 @@
   or asking nothing if there's no other. Two thresholds on one field aren't rivals, since neighbors
   always score about the same, and no number could ever be a clear winner.
 - **May a value be missing?** The spec doesn't say, so an example has to give every field.
+- **Should leaves take turns when memory is short?** Here the most promising are always the active
+  ones, as the spec says, and with room for very few that can stop the tree from learning.
+  - With `tie_limit` at 0, a leaf of pure noise never splits and never gives way. With room for one
+    leaf, a stream reached 0.57 accuracy where it could reach 0.72. Discounting a leaf that has
+    tallied for long without splitting would end that.
+  - Two equally promising leaves whose examples come in regular shifts can keep replacing each other,
+    and lose their tallies each time. One such stream stayed at 0.80, and reached 0.999 with room for
+    two. Letting an active leaf stay until another is clearly better would end that.
+- **Should a very large tree be reviewed after every split?** Here it is, so the time for reviews
+  grows with the square of the node count. Growing as fast as it could at the default `check_every`,
+  a tree took 0.7 s to reach 10,000 nodes and 46 s to reach 80,000. New leaves could instead take over
+  their parent's memory, and leave the ranking to the next scheduled review.
+- **Should the bound's range be log₂ of the number of labels?** Here it is, as in the paper. But a
+  yes-or-no question gains at most one bit, and with a range of 1, a tree of 100 labels would need a
+  44th of the examples for each split, on weaker evidence.
 
 ## Rules that must always hold
 1. A leaf never splits while all its examples share a label.
@@ -21,8 +36,8 @@
 
 ## Other rules that a user would notice
 - The first example can't be predicted, and counts as a miss in the accuracy.
-- Of labels with equal counts, the one that was declared first is predicted. Of questions with equal
-  gains, the first field's is asked.
+- Of labels with equal counts, the one that was declared first is predicted. Of questions whose gains
+  come out equal, the first field's is asked. Rounding can favor either of two that are equal on paper.
 - A split always has examples on both sides. A tie splits even if no question gains anything, since
   two fields may only matter together. So noise slowly uses up nodes, unless `tie_limit` is 0.
 - A new leaf predicts from its side of its parent's tallies, as well as from its own examples. Only

@@ -69,7 +69,11 @@ suspended. They lose their tallies, but still count labels and predict, and resu
 promising. The tree never undoes a split or forgets, so it suits a stream whose pattern doesn't
 change.
 
+Leave room for many leaves' tallies if you can. With room for very few, learning can stall, above all
+if `tie_limit` is 0.
+
 bench/main.stet times a stream with ten fields. Ten million examples took 20 s on one core, in 22 MB.
+Each split ranks all the leaves, so a tree that's far beyond the default `max_nodes` learns more slowly.
 
 ## What's proved
 These hold for every call that returns. That no call panics is only tested.
@@ -101,7 +105,7 @@ These hold for every call that returns. That no call panics is only tested.
   in their tallies, at 8 and 32 bytes each with a quarter added for the allocator. That a real
   process takes no more is only tested.
 - Each active leaf has room for just the `bins` that you asked for. No option changes, unless you
-  call `set_max_tally_bytes`.
+  call `set_max_tally_bytes`, and that loses nothing but the tallies of the leaves that it suspends.
 - The leaves are reviewed after each split and change of budget, and at least every 1,000 examples,
   or twice the node count if that's more. A review activates as many as the budget has room for, or
   none if the tree is full. It frees memory before it takes more, and leaves no suspended leaf with
@@ -110,10 +114,12 @@ These hold for every call that returns. That no call panics is only tested.
 ## What's only tested
 - That a leaf does split when it should, which bins are merged, what a leaf predicts and how promising
   it is. Each is compared with a plain tree that keeps all its examples, with from 2 to 50 bins.
+- That a leaf's promise covers what splitting could gain, and leaves out noise among identical examples.
 - The gain, against the fall in entropy, and the bound, against Hoeffding's inequality.
-- That the tallies' real memory is within the budget. A test counts what they ask the heap for, and
-  test/memory.stet measures a native process. Another target's allocator may round differently.
-- That the rules agree with the predictions, and print their thresholds exactly.
+- That the tallies' real memory is within the budget, in a copy of a tree too. A test counts what
+  they ask the heap for, and test/memory.stet measures a native process. Another target's allocator
+  may round differently.
+- That the rules agree with the predictions, and that a printed rule reads back exactly.
 - Which declarations are refused, and which reason a refusal gives.
 
 ## What's checked at run time
