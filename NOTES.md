@@ -1,28 +1,8 @@
 # Notes
 
 ## Open questions about the spec
-- **Are labels and categories declared?** The spec only says that fields are. Here a tree is given
-  its labels and each field's categories at the start, and refuses any other. That fixes the size of
-  a leaf's tallies, which a stream of new names would otherwise grow forever.
-- **What does the best question have to beat?** Here it's the best question about any other field,
-  or asking nothing if there's no other. Two thresholds on one field aren't rivals, since neighbors
-  always score about the same, and no number could ever be a clear winner.
-- **May a value be missing?** The spec doesn't say, so an example has to give every field.
-- **Should leaves take turns when memory is short?** Here the most promising are always the active
-  ones, as the spec says, and with room for very few that can stop the tree from learning.
-  - With `tie_limit` at 0, a leaf of pure noise never splits and never gives way. With room for one
-    leaf, a stream reached 0.57 accuracy where it could reach 0.72. Discounting a leaf that has
-    tallied for long without splitting would end that.
-  - Two equally promising leaves whose examples come in regular shifts can keep replacing each other,
-    and lose their tallies each time. One such stream stayed at 0.80, and reached 0.999 with room for
-    two. Letting an active leaf stay until another is clearly better would end that.
-- **Should a very large tree be reviewed after every split?** Here it is, so the time for reviews
-  grows with the square of the node count. Growing as fast as it could at the default `check_every`,
-  a tree took 0.7 s to reach 10,000 nodes and 46 s to reach 80,000. New leaves could instead take over
-  their parent's memory, and leave the ranking to the next scheduled review.
-- **Should the bound's range be log₂ of the number of labels?** Here it is, as in the paper. But a
-  yes-or-no question gains at most one bit, and with a range of 1, a tree of 100 labels would need a
-  44th of the examples for each split, on weaker evidence.
+- **Should an active leaf stay until another is clearly better?** Two equally promising leaves whose
+  examples come in regular shifts can keep replacing each other, and lose their tallies each time.
 
 ## Rules that must always hold
 1. A leaf never splits while all its examples share a label.
@@ -38,6 +18,8 @@
 - The first example can't be predicted, and counts as a miss in the accuracy.
 - Of labels with equal counts, the one that was declared first is predicted. Of questions whose gains
   come out equal, the first field's is asked. Rounding can favor either of two that are equal on paper.
+- The best question's rival is the best one about another field, or asking nothing if there's no
+  other. Two cuts of one field aren't rivals, since neighbors always score about the same.
 - A split always has examples on both sides. A tie splits even if no question gains anything, since
   two fields may only matter together. So noise slowly uses up nodes, unless `tie_limit` is 0.
 - A new leaf predicts from its side of its parent's tallies, as well as from its own examples. Only
@@ -47,6 +29,7 @@
 - A leaf's promise is the share of the stream that it gets wrong, but no more than the share that
   differs from its usual values, since nothing can divide identical examples. That second share is an
   estimate, which may be up to double.
+- With `tie_limit` at 0, a noisy leaf may never split, and so keep its memory for good.
 - Once the node budget has no room for a split, every leaf is suspended.
 - `leaf_bytes` is the most that a leaf's tallies take, including the allocator's rounding, so a full
   budget may use less than it allows.
