@@ -229,6 +229,64 @@ test "in a larger tree it waits for twice the node count, and does so again and 
   }
 }
 
+// Eight sites take turns to send a batch of examples each. Returns the accuracy at the end.
+fn accuracy_in_batches(batch: Int, room: Size) -> F64? {
+  sites = List.filled_by(8, n => "s{n}")
+  fields: List<Field> = [Field.categorical("site", sites), Field.numeric("x"), Field.numeric("z")]
+  var tree = Tree(fields, ["even", "odd", "fault"])
+  tree.set_max_tally_bytes(room * tree.leaf_bytes)
+  for n in 0..400_000 {
+    (site, x, z) = (n / batch % 8, 617 * n % 997, 419 * n % 1009)
+    label = if x + z > 1370 { "fault" } else if site % 2 == 0 { "even" } else { "odd" }
+    _ = tree.learn([:category(sites[site]), :number(F64(x)), :number(F64(z))], label)
+  }
+
+  tree.accuracy()
+}
+
+test "examples in batches don't stop a tree that's short of memory from learning" {
+  expect accuracy_in_batches(each(500, 1000, 2000), 4) is some(accuracy) and accuracy > 0.88
+}
+
+test "nor one with room for all its leaves" {
+  expect accuracy_in_batches(1000, 100) is some(accuracy) and 0.925 < accuracy < 0.935
+}
+
+// The right leaf of a tree makes 20 mistakes and then the left one makes some, before the budget is
+// set to room for one. Only if the right leaf is then active can it split, and make five nodes.
+fn nodes_after_contest(first_room: Size, left_mistakes: Int) -> Size {
+  var tree = Tree([Field.categorical("side", ["left", "right"]), Field.numeric("x")], ["a", "b"])
+  tree.set_max_tally_bytes(first_room * tree.leaf_bytes)
+  for _ in 0..100 {
+    _ = tree.learn([:category("left"), :number(0.0)], "a")
+    _ = tree.learn([:category("right"), :number(0.0)], "b")
+  }
+
+  expect tree.node_count() == 3
+  for x in 1..=20 { _ = tree.learn([:category("right"), :number(F64(x))], "a") }
+  tree.set_max_tally_bytes(first_room * tree.leaf_bytes)
+  expect tree.activity() == [first_room == 2, true]
+
+  for x in 1..=left_mistakes { _ = tree.learn([:category("left"), :number(F64(x))], "b") }
+  tree.set_max_tally_bytes(tree.leaf_bytes)
+  for _ in 0..100 {
+    _ = tree.learn([:category("right"), :number(0.0)], "b")
+    _ = tree.learn([:category("right"), :number(50.0)], "a")
+  }
+
+  tree.node_count()
+}
+
+test "an active leaf stays against twice its promise, and gives way to more" {
+  expect nodes_after_contest(1, 40) == 5
+  expect nodes_after_contest(1, 41) == 3
+}
+
+test "when the budget shrinks, the less promising of two active leaves goes" {
+  expect nodes_after_contest(2, 21) == 3
+  expect nodes_after_contest(2, 19) == 5
+}
+
 test "the memory budget can be lowered and raised" {
   var tree = sailing()
   tree.learn_days(5000)
