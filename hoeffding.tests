@@ -252,6 +252,32 @@ test "nor one with room for all its leaves" {
   expect accuracy_in_batches(1000, 100) is some(accuracy) and 0.925 < accuracy < 0.935
 }
 
+test "leaves of about equal promise all get to split, whatever the length of their shifts" {
+  var rng = random.new(each(0..24))
+  sites = List.filled_by(rng.between(2, 4), n => "s{n}")
+  (shift, room) = (rng.between(300, 1500), rng.between(1, sites.size - 1))
+  var tree = Tree(
+    [Field.categorical("site", sites), Field.numeric("x")],
+    sites + ["fault"],
+    Options { check_every: 2000 },
+  )
+
+  // Each site gets a leaf of its own, before there are any faults to learn about.
+  for n in 0..2000 * sites.size * sites.size {
+    site = sites[n % sites.size]
+    _ = tree.learn([:category(site), :number(0.0)], site)
+  }
+
+  expect tree.leaf_count() == sites.size
+  tree.set_max_tally_bytes(room * tree.leaf_bytes)
+  for n in 0..60_000 {
+    (site, x) = (sites[n / shift % sites.size], rng.below(10))
+    _ = tree.learn([:category(site), :number(F64(x))], if x < 3 { "fault" } else { site })
+  }
+
+  expect sites.all(site => tree.predict([:category(site), :number(1.0)])?.label == "fault")
+}
+
 // The right leaf of a tree makes 20 mistakes and then the left one makes some, before the budget is
 // set to room for one. Only if the right leaf is then active can it split, and make five nodes.
 fn nodes_after_contest(first_room: Size, left_mistakes: Int) -> Size {

@@ -10,7 +10,16 @@ pub fn share_out(edit leaves: [Leaf], capacity: Size, schema: Schema, bins: BinL
   claim every kept, active in leaves {
     every dropped, suspended in leaves {
       if active.is_active() and not suspended.is_active() {
-        (old leaves)[kept].promise(now) >= (old leaves)[dropped].promise(now)
+        may_be_preferred((old leaves)[kept], (old leaves)[dropped], now)
+      }
+    }
+  }
+
+  // However they began, no suspended leaf has more than twice the promise of an active one.
+  claim every kept, active in leaves {
+    every dropped, suspended in leaves {
+      if active.is_active() and not suspended.is_active() {
+        (old leaves)[dropped].promise(now) <= 2.0 * (old leaves)[kept].promise(now)
       }
     }
   }
@@ -44,6 +53,17 @@ pub fn share_out(edit leaves: [Leaf], capacity: Size, schema: Schema, bins: BinL
   }
 }
 
+// Whether a review may give the memory to one leaf and not another, as they were when it began.
+spec fn may_be_preferred(kept: Leaf, dropped: Leaf, now: Size) -> Bool {
+  if kept.is_active() == dropped.is_active() {
+    kept.promise(now) >= dropped.promise(now)
+  } else if kept.is_active() {
+    2.0 * kept.promise(now) >= dropped.promise(now)
+  } else {
+    kept.promise(now) > 2.0 * dropped.promise(now)
+  }
+}
+
 // Among equals, an active leaf comes first, since suspending it would throw its tallies away.
 fn most_promising(leaves: [Leaf], capacity: Size, now: Size) -> List<Bool> {
   claim result.size == leaves.size
@@ -51,7 +71,7 @@ fn most_promising(leaves: [Leaf], capacity: Size, now: Size) -> List<Bool> {
   claim every kept in 0..leaves.size {
     every dropped in 0..leaves.size {
       if result[kept] and not result[dropped] {
-        leaves[kept].promise(now) >= leaves[dropped].promise(now)
+        may_be_preferred(leaves[kept], leaves[dropped], now)
       }
     }
   }

@@ -157,10 +157,11 @@ fn PlainLeaf.promise(self, now: Int) -> F64 {
   min(mistakes, unusual) / F64(max(now - @since, 1))
 }
 
-// Checks that the leaves that are active after a review are the most promising.
+// Checks that the leaves that are active after a review are the most promising, with the promise
+// doubled of those that were active before it.
 pub fn Audit.review(edit self, active: [Bool], capacity: Int) {
   expect active.count(is_active => is_active) == min(capacity, @leaves.size)
-  promises = @leaves.map(leaf => leaf.promise(@now))
+  promises = @leaves.map(leaf => leaf.promise(@now) * if leaf.is_active { 2.0 } else { 1.0 })
   for kept in 0..active.size {
     for dropped in 0..active.size {
       if not active[kept] or active[dropped] { continue }
