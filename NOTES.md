@@ -1,8 +1,7 @@
 # Notes
 
 ## Open questions about the spec
-- **Should an active leaf stay until another is clearly better?** Two equally promising leaves whose
-  examples come in regular shifts can keep replacing each other, and lose their tallies each time.
+None.
 
 ## Rules that must always hold
 1. A leaf never splits while all its examples share a label.
@@ -11,8 +10,11 @@
 3. Each example is tested before it's learned, so the accuracy never flatters the tree.
 4. Each example is tallied in exactly one leaf, and one that's refused changes nothing.
 5. The tree never has more nodes than its budget.
-6. The tallies never outgrow their memory budget, and it's the least promising leaves that give way.
-7. The rules that I read say just what the tree predicts.
+6. The tallies never outgrow their memory budget, and a review uses all the room there is while the
+   tree can still grow. When the budget shrinks, the least promising active leaves go first.
+7. An active leaf never loses its tallies to a suspended leaf that has at most twice its promise, and
+   no review leaves a leaf suspended that has more than twice the promise of an active one.
+8. The rules that I read say just what the tree predicts.
 
 ## Other rules that a user would notice
 - The first example can't be predicted, and counts as a miss in the accuracy.
@@ -25,7 +27,8 @@
 - A new leaf predicts from its side of its parent's tallies, as well as from its own examples. Only
   its own count toward a split.
 - Which leaves are active is reviewed after each split and each change of budget, and otherwise every
-  1,000 examples, or twice the node count if that's more. Among equals, an active leaf stays active.
+  1,000 examples, or twice the node count if that's more.
+- The two leaves that a split makes have no tallies yet, so they rank as suspended ones.
 - A leaf's promise is the share of the stream that it gets wrong, but no more than the share that
   differs from its usual values, since nothing can divide identical examples. That second share is an
   estimate, which may be up to double.

@@ -65,9 +65,10 @@ gain. The bound is √(R² ln(1/δ) / 2n), where n is the examples in the leaf's
 the number of labels among them.
 
 When memory is short, the leaves where a split could put the least of the stream right are
-suspended. They lose their tallies, but still count labels and predict, and resume if they become
-promising. The tree never undoes a split or forgets, so it suits a stream whose pattern doesn't
-change.
+suspended. That share is a leaf's promise. Suspended leaves lose their tallies, but still count labels
+and predict. One resumes when there's room, or when it has more than twice the promise of an active
+leaf, so that leaves of about equal promise don't keep replacing each other. The tree never undoes a
+split or forgets, so it suits a stream whose pattern doesn't change.
 
 Leave room for many leaves' tallies if you can. With room for very few, learning can stall, above all
 if `tie_limit` is 0.
@@ -108,13 +109,17 @@ These hold for every call that returns. That no call panics is only tested.
   call `set_max_tally_bytes`, and that loses nothing but the tallies of the leaves that it suspends.
 - The leaves are reviewed after each split and change of budget, and at least every 1,000 examples,
   or twice the node count if that's more. A review activates as many as the budget has room for, or
-  none if the tree is full. It frees memory before it takes more, and leaves no suspended leaf with
-  more promise than an active one. Working out a leaf's promise is only tested.
+  none if the tree is full. It frees memory before it takes more.
+- A review leaves no leaf suspended that has more than twice the promise of an active one, and an
+  active leaf only gives way to a suspended one that has more than twice its own. Of two leaves that
+  were both active, or both suspended, the less promising is never preferred. Working out a leaf's
+  promise is only tested.
 
 ## What's only tested
 - That a leaf does split when it should, which bins are merged, what a leaf predicts and how promising
   it is. Each is compared with a plain tree that keeps all its examples, with from 2 to 50 bins.
 - That a leaf's promise covers what splitting could gain, and leaves out noise among identical examples.
+- That a tree which is short of memory keeps learning when its examples come in batches.
 - The gain, against the fall in entropy, and the bound, against Hoeffding's inequality.
 - That the tallies' real memory is within the budget, in a copy of a tree too. A test counts what
   they ask the heap for, and test/memory.stet measures a native process. Another target's allocator

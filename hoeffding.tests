@@ -217,8 +217,8 @@ test "in a larger tree it waits for twice the node count, and does so again and 
   // No leaf splits from here on, since each one is left alone as soon as it's active.
   tree.set_max_tally_bytes(tree.leaf_bytes)
 
-  // The second leaf makes twice the mistakes of the first, so that it takes the first one's place.
-  for (wind, period) in [(-100.0, 4), (100.0, 2)] {
+  // The second leaf makes four times the first one's mistakes, so that it takes its place.
+  for (wind, period) in [(-100.0, 8), (100.0, 2)] {
     leaf = tree.shape.find(tree.schema.read(day(wind, "rain"))).leaf
     for n in 0..max(1000, 2 * nodes) {
       expect not tree.leaves[leaf].is_active()

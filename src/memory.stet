@@ -1,16 +1,20 @@
 // Decides which leaves may keep tallies, when there isn't memory for them all.
 
 import ./histogram { BinLimit }
-import ./leaf { Leaf }
+import ./leaf { Leaf, Share }
 import ./schema { Schema }
 
-// Makes the `capacity` most promising leaves active, and suspends the rest.
+// Makes the `capacity` most promising leaves active, and suspends the rest. A leaf that's active
+// already is ranked as if its promise were doubled.
 pub fn share_out(edit leaves: [Leaf], capacity: Size, schema: Schema, bins: BinLimit, now: Size) {
   claim leaves.count(leaf => leaf.is_active()) == min(capacity, leaves.size)
   claim every kept, active in leaves {
     every dropped, suspended in leaves {
       if active.is_active() and not suspended.is_active() {
-        may_be_preferred((old leaves)[kept], (old leaves)[dropped], now)
+        may_be_preferred(
+          standing_of((old leaves)[kept], now),
+          standing_of((old leaves)[dropped], now),
+        )
       }
     }
   }
@@ -19,7 +23,8 @@ pub fn share_out(edit leaves: [Leaf], capacity: Size, schema: Schema, bins: BinL
   claim every kept, active in leaves {
     every dropped, suspended in leaves {
       if active.is_active() and not suspended.is_active() {
-        (old leaves)[dropped].promise(now) <= 2.0 * (old leaves)[kept].promise(now)
+        standing_of((old leaves)[dropped], now).promise
+          <= 2.0 * standing_of((old leaves)[kept], now).promise
       }
     }
   }
@@ -53,57 +58,75 @@ pub fn share_out(edit leaves: [Leaf], capacity: Size, schema: Schema, bins: BinL
   }
 }
 
-// Whether a review may give the memory to one leaf and not another, as they were when it began.
-spec fn may_be_preferred(kept: Leaf, dropped: Leaf, now: Size) -> Bool {
-  if kept.is_active() == dropped.is_active() {
-    kept.promise(now) >= dropped.promise(now)
-  } else if kept.is_active() {
-    2.0 * kept.promise(now) >= dropped.promise(now)
+// All that a review knows about a leaf.
+data Standing { promise: Share, is_active: Bool }
+
+fn standing_of(leaf: Leaf, now: Size) -> Standing {
+  Standing { promise: leaf.promise(now), is_active: leaf.is_active() }
+}
+
+// Whether a review may give the memory to one leaf and not another, as they stood when it began.
+spec fn may_be_preferred(kept: Standing, dropped: Standing) -> Bool {
+  claim if result { dropped.promise <= 2.0 * kept.promise }
+
+  if kept.is_active == dropped.is_active {
+    kept.promise >= dropped.promise
+  } else if kept.is_active {
+    2.0 * kept.promise >= dropped.promise
   } else {
-    kept.promise(now) > 2.0 * dropped.promise(now)
+    kept.promise > 2.0 * dropped.promise
   }
 }
 
-// Among equals, an active leaf comes first, since suspending it would throw its tallies away.
+// The lowest comes first. Suspending a leaf throws its tallies away, so an active one's promise
+// counts double, and it wins a tie. Otherwise leaves of about equal promise could keep replacing
+// each other, and none would tally enough to split.
+fn Standing.sort_key(self) -> (F64, Bool, F64) {
+  weighted = if @is_active { 2.0 * @promise } else { @promise }
+
+  // The last part settles no real tie, but the prover doesn't know that doubling is exact.
+  (-weighted, not @is_active, -@promise)
+}
+
 fn most_promising(leaves: [Leaf], capacity: Size, now: Size) -> List<Bool> {
   claim result.size == leaves.size
   claim result.count(is_chosen => is_chosen) == min(capacity, leaves.size)
   claim every kept in 0..leaves.size {
     every dropped in 0..leaves.size {
       if result[kept] and not result[dropped] {
-        may_be_preferred(leaves[kept], leaves[dropped], now)
+        may_be_preferred(standing_of(leaves[kept], now), standing_of(leaves[dropped], now))
       }
     }
   }
 
   if leaves.size <= capacity { return List.filled(leaves.size, true) }
 
-  var ranking =
-    List.filled_by(leaves.size, at => (-leaves[at].promise(now), not leaves[at].is_active(), at))
+  var ranking = List.filled_by(leaves.size, at => (standing_of(leaves[at], now).sort_key(), at))
   spec unsorted = ranking
+  prove every entry in unsorted { not entry.0.0.is_nan() and not entry.0.2.is_nan() }
   ranking.sort()
-  prove ranking.all_distinct(entry => entry.2)
+  prove ranking.all_distinct(entry => entry.1)
   prove every entry in ranking {
-    0 <= entry.2 < leaves.size and identical(entry.0, -leaves[entry.2].promise(now))
+    0 <= entry.1 < leaves.size and identical(entry.0, standing_of(leaves[entry.1], now).sort_key())
   }
 
-  prove every entry in ranking { not entry.0.is_nan() }
+  prove every entry in ranking { not entry.0.0.is_nan() and not entry.0.2.is_nan() }
   prove every j in 0..ranking.size {
     every i in 0..j { ranking[i].0 <= ranking[j].0 }
   }
 
   prove every at in 0..leaves.size {
-    any entry in ranking { entry.2 == at }
+    any entry in ranking { entry.1 == at }
   } by {
-    prove unsorted[at].2 == at
+    prove unsorted[at].1 == at
   }
 
   var chosen = List.filled(leaves.size, false)
   for rank in 0..capacity {
     invariant chosen.count(is_chosen => is_chosen) == rank
-    invariant every place, entry in ranking { chosen[entry.2] == (place < rank) }
+    invariant every place, entry in ranking { chosen[entry.1] == (place < rank) }
 
-    chosen[ranking[rank].2] = true
+    chosen[ranking[rank].1] = true
   }
 
   chosen

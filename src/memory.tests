@@ -20,7 +20,7 @@ test "a young leaf is judged by its rate of mistakes, and not their number" {
   expect active_after(edit leaves, 1) == [false, true]
 }
 
-test "an active leaf keeps its tallies against an equal, and loses them to a better" {
+test "an active leaf keeps its tallies against up to twice its promise, and loses them to more" {
   var leaves: List<Leaf> = [Leaf([9, 1], 0), Leaf([9, 2], 0)]
   expect active_after(edit leaves, 1) == [false, true]
   leaves[1].tally([:number(1.0)], 0)
@@ -29,7 +29,13 @@ test "an active leaf keeps its tallies against an equal, and loses them to a bet
   leaves[0].tally([:number(2.0)], 1)
   expect active_after(edit leaves, 1) == [false, true] and leaves[1].tallies?.counts == [2, 0]
 
-  leaves[0].tally([:number(3.0)], 1)
+  // The active leaf has made two mistakes, and these are the other's third and fourth.
+  for x in [3.0, 4.0] {
+    leaves[0].tally([:number(x)], 1)
+    expect active_after(edit leaves, 1) == [false, true] and leaves[1].tallies?.counts == [2, 0]
+  }
+
+  leaves[0].tally([:number(5.0)], 1)
   expect active_after(edit leaves, 1) == [true, false] and leaves[0].tallies?.counts == [0, 0]
 }
 
