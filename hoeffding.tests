@@ -128,6 +128,48 @@ test "a tie at no gain splits too, so two fields that only matter together are l
   expect tree.predict(day(30.0, "clear"))?.confidence() == 1.0
 }
 
+// Makes a tree that splits once, after this many examples, whatever they are.
+fn splitting_after(examples: Positive, take fields: List<Field>) -> Tree {
+  options = Options { doubt: 0.5, tie_limit: 100.0, check_every: examples, max_nodes: 3 }
+  Tree(fields, ["a", "b"], options)
+}
+
+test "of two fields that gain nothing, the first is asked about" {
+  var tree = splitting_after(125, [Field.numeric("x"), Field.numeric("z")])
+  for x in [0.0, 0.0, 0.0, 0.0, 1.0] {
+    for z in [0.0, 0.0, 1.0, 1.0, 1.0] {
+      for label in ["a", "a", "a", "a", "b"] { _ = tree.learn([:number(x), :number(z)], label) }
+    }
+  }
+
+  expect tree.predict([:number(0.0), :number(0.0)])
+    == Prediction { label: "a", votes: 80, examples: 100 }
+}
+
+// Teaches one field's three values 25, 25 and 75 times, each with the label b one time in five.
+// Returns the prediction for the first value.
+fn first_of_three(take field: Field, values: [Value]) -> Prediction? {
+  var tree = splitting_after(125, [field])
+  for at, times in [25, 25, 75] {
+    for n in 0..times {
+      _ = tree.learn(values[at..=at], if n % 5 == 4 { "b" } else { "a" })
+    }
+  }
+
+  tree.predict(values[..1])
+}
+
+test "of two cuts that gain nothing, the lower is asked about" {
+  expect first_of_three(Field.numeric("x"), [:number(0.0), :number(1.0), :number(2.0)])
+    == Prediction { label: "a", votes: 20, examples: 25 }
+}
+
+test "of three categories that gain nothing, the first that was declared is asked about" {
+  field = Field.categorical("x", ["p", "q", "r"])
+  expect first_of_three(field, [:category("p"), :category("q"), :category("r")])
+    == Prediction { label: "a", votes: 20, examples: 25 }
+}
+
 test "a stream of one label never splits" {
   var tree = sailing(Options { check_every: 1, tie_limit: 100.0 })
   for n in 0..1000 { _ = tree.learn(day(F64(n), "rain"), "stay") }
