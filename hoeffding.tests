@@ -1,6 +1,6 @@
 import random
 
-import ./tests/audit { Ask, Audit, Example }
+import ./tests/audit { Ask, Audit, Example, PlainLeaf }
 
 fn sailing(options: Options = Options {}) -> Tree {
   Tree(
@@ -499,6 +499,41 @@ test "the same holds when the leaves have to merge their bins" {
   }
 
   audit_stream(edit rng, options, :measurements)
+}
+
+// With no extra examples every question gains nothing. With one, the gains run from nothing to some
+// billionths of a bit, so that some count as equal and some just don't.
+test "the first of the best questions is asked, when all their gains are equal or nearly so" {
+  (extra, seed) = (each(0, 1), each(0..30))
+  var rng = random.new(seed)
+  (size, ratio) = if extra == 0 { (rng.between(10, 60), rng.between(1, 4)) } else { (300, 1) }
+
+  // Each field's three values share out the first label's examples, and the second's in proportion.
+  shares = List.filled_by(3, _ => {
+    (low, high) = (rng.between(-size / 6, size / 6), rng.between(-size / 6, size / 6))
+    [size + low, size - low - high, size + high]
+  })
+
+  var examples = List<Example>()
+  for label in 0..2 {
+    columns = shares.map(counts => [0, 1, 2].flat_map(value => {
+      List.filled(if label == 0 { counts[value] } else { ratio * counts[value] + extra }, value)
+    }))
+
+    for n in 0..columns[0].size {
+      examples.push(Example { values: columns.map(column => F64(column[n])), label })
+    }
+  }
+
+  var tree = grading(Options { tie_limit: 100.0, check_every: examples.size })
+  for example in examples {
+    [x, y, color] = example.values else panic("an example has three values")
+    name = colors[color.to_int() else panic("a color is a position")]
+    _ = tree.learn([:number(x), :number(y), :category(name)], grades[example.label])
+  }
+
+  var plain = Audit { bins: tree.options.bins, leaves: [PlainLeaf { tallied: examples }] }
+  plain.split(0, tree.ask_at(0))
 }
 
 fn meets(condition: Condition, wind: F64, sky: Str) -> Bool {

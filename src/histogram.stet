@@ -12,7 +12,7 @@ import ./fixed_list { FixedList }
 pub type BinLimit = Size where it >= 2
 
 // `row` says where the bin's counts are, so that they needn't move when a bin is inserted.
-pub type Bin { low: F64, pub readonly high: F64, size: Size, row: Size }
+pub type Bin { pub readonly low: F64, pub readonly high: F64, size: Size, row: Size }
 
 const bin_bytes = 32
 

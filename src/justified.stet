@@ -25,8 +25,8 @@ pub spec fn Tallies.is_divided_by(self, split: Split) -> Bool {
     }
 }
 
-// Whether the gain is this question's and no other's is higher, and the rival's gain is the highest
-// about any other field.
+// Whether the gain is this question's, which is the first of the best, and the rival's gain is the
+// highest about any other field.
 spec fn Tallies.is_won_by(self, question: Question, found: Evidence) -> Bool {
   opaque
 
@@ -36,11 +36,39 @@ spec fn Tallies.is_won_by(self, question: Question, found: Evidence) -> Bool {
 
   @gain_of(question) is some(gain)
     and gain == found.gain
+    and @is_among_the_best(gain)
+    and @has_no_equal_before(question)
     and (has_rival or found.rival_gain == 0.0)
     and every field in 0..@fields.size {
-      @gains_at_most(field, found.gain)
-        and (field == question.field or @gains_at_most(field, found.rival_gain))
+      field == question.field or @gains_at_most(field, found.rival_gain)
     }
+}
+
+// Whether no question gains more than a billionth of a bit above this.
+spec fn Tallies.is_among_the_best(self, gain: F64) -> Bool {
+  every field in 0..@fields.size { @gains_at_most(field, gain + 1e-9) }
+}
+
+// Whether none of the questions that come before this one is among the best.
+spec fn Tallies.has_no_equal_before(self, question: Question) -> Bool {
+  every field in 0..@fields.size {
+    every at: Size {
+      if @comes_before(field, at, question) and @gain_at(field, at) is some(gain) {
+        not @is_among_the_best(gain)
+      }
+    }
+  }
+}
+
+// Questions go by field, and then from the lowest cut or the first category.
+spec fn Tallies.comes_before(self, field: Size, at: Size, question: Question) -> Bool {
+  if field != question.field { return field < question.field }
+  match question.test {
+    :equals(category) => at < category
+    :at_most(threshold) => @fields.get(field) is some(:numeric(histogram))
+      and histogram.bins.items().get(at + 1) is some(above)
+      and above.low <= threshold
+  }
 }
 
 spec fn Tallies.has_gain(self, field: Size, wanted: F64) -> Bool {

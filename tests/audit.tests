@@ -1,6 +1,5 @@
 // A plain tree that keeps every example, and works each decision out again from them. It shares no
-// code with the package. Rounding can pick either of two equal questions, so it's told what the
-// real tree chose, and checks that the choice was right.
+// code with the package. It's told what the real tree chose, and checks that the choice was right.
 
 // Two numbers, and then a category's position.
 pub data Example { values: List<F64>, label: Int }
@@ -115,12 +114,18 @@ pub fn PlainLeaf.deserves_split(self, bins: Int, doubt: F64, tie_limit: F64) -> 
   gains[0] - (gains.get(1) else 0.0) > epsilon or epsilon < tie_limit
 }
 
+// The earliest question whose gain is within a billionth of a bit of the highest.
+fn first_of_the_best(examples: [Example], bins: Int) -> Ask? {
+  highest = best_gains(examples, bins)[0]
+  asks = [0, 1, 2].flat_map(field => asks_about(examples, field, bins))
+  asks.first_where(ask => gain(examples, ask) is some(score) and highest - score <= 1e-9)
+}
+
 pub fn Audit.split(edit self, at: Int, ask: Ask) {
   parent = copy @leaves[at]
-  expect gain(parent.tallied, ask) is some(chosen)
-    and chosen > best_gains(parent.tallied, @bins)[0] - 1e-9
-  expect asks_about(parent.tallied, ask.field, @bins)
-    .any(offered => parent.tallied.all(example => offered.passes(example) == ask.passes(example)))
+  expect first_of_the_best(parent.tallied, @bins) is some(due)
+    and due.field == ask.field
+    and parent.tallied.all(example => due.passes(example) == ask.passes(example))
 
   @leaves[at] = parent.child(ask, true)
   @leaves.push(parent.child(ask, false))
