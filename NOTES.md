@@ -15,11 +15,11 @@ None.
 7. An active leaf never loses its tallies to a suspended leaf that has at most twice its promise, and
    no review leaves a leaf suspended that has more than twice the promise of an active one.
 8. The rules that I read say just what the tree predicts.
+9. Of equally good questions, the earliest is asked.
 
 ## Other rules that a user would notice
 - The first example can't be predicted, and counts as a miss in the accuracy.
-- Of labels with equal counts, the one that was declared first is predicted. Of questions whose gains
-  come out equal, the first field's is asked. Rounding can favor either of two that are equal on paper.
+- Of labels with equal counts, the one that was declared first is predicted.
 - The best question's rival is the best one about another field, or asking nothing if there's no
   other. Two cuts of one field aren't rivals, since neighbors always score about the same.
 - A split always has examples on both sides. A tie splits even if no question gains anything, since

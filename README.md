@@ -64,6 +64,10 @@ A question is "is this number at most t?" or "is this category c?", and is score
 gain. The bound is √(R² ln(1/δ) / 2n), where n is the examples in the leaf's tallies and R is log₂ of
 the number of labels among them.
 
+Of questions with equal gains, the first field's is asked, so declare the fields that you prefer
+first. Within a field, it's the lowest cut or the category that was declared first. A gain counts as
+equal to the highest if it's within a billionth of a bit of it.
+
 When memory is short, the leaves where a split could put the least of the stream right are
 suspended. That share is a leaf's promise. Suspended leaves lose their tallies, but still count labels
 and predict. One resumes when there's room, or when it has more than twice the promise of an active
@@ -83,8 +87,9 @@ These hold for every call that returns. That no call panics is only tested.
 - A leaf splits only if its tallies hold two different labels, and its best question leads by more
   than the bound or the bound is below the tie limit.
 - The gain behind a split is that of the question it asks, on the examples in the leaf's tallies. No
-  category, and no cut between two bins, gains more, and its lead is measured against all of those
-  in the other fields. The formulas for a gain and for the bound are only tested.
+  category, and no cut between two bins, gains over a billionth of a bit more, and it's the earliest
+  question of which that's true. Its lead is measured against all of those in the other fields. The
+  formulas for a gain and for the bound are only tested.
 - A split divides those examples between two new leaves. Each is counted on the side that its answer
   leads to, and neither side is empty.
 
@@ -116,6 +121,7 @@ These hold for every call that returns. That no call panics is only tested.
   promise is only tested.
 
 ## What's only tested
+- That gains which are equal on paper come out within a billionth of a bit of each other.
 - That a leaf does split when it should, which bins are merged, what a leaf predicts and how promising
   it is. Each is compared with a plain tree that keeps all its examples, with from 2 to 50 bins.
 - That a leaf's promise covers what splitting could gain, and leaves out noise among identical examples.

@@ -5,8 +5,6 @@ part of tallies
 // A question, with the examples that answer it each way, by label.
 pub data Split { question: Question, yes: List<Size>, no: List<Size>, evidence: Evidence }
 
-type Candidate { question: Question, yes: List<Size>, gain: Gain }
-
 // Returns the split that these tallies justify, if they justify one yet.
 pub fn Tallies.justified_split(self, doubt: Probability, tie_limit: Bits) -> Split? {
   claim if result is some(split) { @justifies(split, doubt, tie_limit) }
@@ -20,89 +18,32 @@ fn Tallies.bound(self, doubt: Probability) -> F64 {
   bound(@counts.sum(), labels_seen(@counts), doubt)
 }
 
-// Returns none if no question divides the examples. Among equals, the first field's wins.
+// Returns none if no question divides the examples. Among equals, the earliest wins.
 fn Tallies.best_split(self, doubt: Probability) -> Split? {
   claim if result is some(split) { @is_divided_by(split) }
   claim if result is some(split) { @is_won_by(split.question, split.evidence) }
   claim if result is some(split) { identical(split.evidence.bound, @bound(doubt)) }
 
-  var candidates = List<Candidate>()
-  for field in 0..@fields.size {
-    invariant every later, candidate in candidates {
-      candidate.question.field < field and @is_scored(candidate) and every earlier in 0..later {
-        candidates[earlier].question.field < candidate.question.field
-      }
-    }
+  gains = List.filled_by(@fields.size, field => @gains_about(field))
+  winner = try winner_of(gains)
+  (question, yes) = @question_at(winner.field, winner.at)
+  evidence = Evidence { gain: winner.gain, rival_gain: winner.rival_gain, bound: @bound(doubt) }
+  proof @winner_wins(gains, winner, question, evidence)
 
-    invariant every done in 0..field {
-      @has_no_gain(done) or any candidate in candidates { candidate.question.field == done }
-    }
-
-    if @best_about(field) is some(candidate) { candidates.push(candidate) }
-  }
-
-  spec all = candidates
-  winner = try candidates.find_max_by(candidate => candidate.gain)
-  best = candidates.remove(winner)
-  evidence = Evidence {
-    gain: best.gain,
-    rival_gain: candidates.max_by(rival => rival.gain)?.gain else 0.0,
-    bound: @bound(doubt),
-  }
-
-  prove every candidate in all { candidate.gain <= best.gain }
-  prove every candidate in candidates { candidate.gain <= evidence.rival_gain }
-  prove every at, candidate in all { at == winner or candidate.gain <= evidence.rival_gain }
-
-  prove every candidate in all {
-    @gains_at_most(candidate.question.field, best.gain)
-      and (candidate.question.field == best.question.field
-        or @gains_at_most(candidate.question.field, evidence.rival_gain))
-  }
-
-  prove every field in 0..@fields.size {
-    @gains_at_most(field, best.gain)
-      and (field == best.question.field or @gains_at_most(field, evidence.rival_gain))
-  }
-
-  no = List.filled_by(@counts.size, label => Size(@counts[label] - best.yes[label]))
-  Split { question: best.question, yes: best.yes, no, evidence }
+  no = List.filled_by(@counts.size, label => Size(@counts[label] - yes[label]))
+  Split { question, yes, no, evidence }
 }
 
-// Whether a candidate's counts and gain are its question's, and its field has no better one.
-spec fn Tallies.is_scored(self, candidate: Candidate) -> Bool {
-  candidate.yes == @passing(candidate.question)
-    and candidate.yes.sum() > 0
-    and candidate.yes.sum() != @counts.sum()
-    and @gain_of(candidate.question) == candidate.gain
-    and @gains_at_most(candidate.question.field, candidate.gain)
-}
+// The gain of each of a field's questions, from the lowest cut or the first category.
+fn Tallies.gains_about(self, field: Size) -> List<Gain?> {
+  claim result.size == @fields[field].test_count()
+  claim @has_gains(field, result)
 
-spec fn Tallies.has_no_gain(self, field: Size) -> Bool {
-  every at: Size { @gain_at(field, at) is none }
-}
-
-fn Tallies.best_about(self, field: Size) -> Candidate? {
-  claim if result is some(found) {
-    found.question.field == field and @is_scored(found)
-  } else {
-    @has_no_gain(field)
-  }
-
-  var best: Candidate? = none, yes = zeros(@counts.size)
+  var gains = List<Gain?>(), yes = zeros(@counts.size)
   for at in 0..@fields[field].test_count() {
     invariant if @fields[field] is :numeric(histogram) { histogram.counts_bins(at, yes) }
-    invariant if best is some(leader) {
-      leader.question.field == field
-        and leader.yes == @passing(leader.question)
-        and leader.yes.sum() > 0
-        and leader.yes.sum() != @counts.sum()
-        and @gain_of(leader.question) == leader.gain
-    }
-
-    invariant every done in 0..at {
-      if @gain_at(field, done) is some(tried) { best is some(leader) and tried <= leader.gain }
-    }
+    invariant gains.size == at
+      and every done, gain in gains { identical(gain, @gain_at(field, done)) }
 
     test = @fields[field].next_test(at, edit yes)
     prove yes == @passing(Question { field, test })
@@ -111,12 +52,34 @@ fn Tallies.best_about(self, field: Size) -> Candidate? {
     }
 
     prove identical(@gain_at(field, at), @gain_of(Question { field, test }))
-    gain = information_gain(@counts, yes) else continue
-    if best is some(leader) and leader.gain >= gain { continue }
-    best = Candidate { question: Question { field, test }, yes, gain }
+    gains.push(information_gain(@counts, yes))
   }
 
-  best
+  gains
+}
+
+// Returns one of a field's questions, and the examples that answer yes, by label.
+fn Tallies.question_at(self, field: Size, at: Size) -> (Question, List<Size>) {
+  require at < @fields[field].test_count()
+
+  claim result.0.field == field and result.1 == @passing(result.0)
+  claim identical(@gain_of(result.0), @gain_at(field, at))
+  claim every other: Size { @comes_before(field, other, result.0) == (other < at) }
+
+  var yes = zeros(@counts.size)
+  for earlier in 0..at {
+    invariant if @fields[field] is :numeric(histogram) { histogram.counts_bins(earlier, yes) }
+
+    _ = @fields[field].next_test(earlier, edit yes)
+  }
+
+  test = @fields[field].next_test(at, edit yes)
+  prove yes == @passing(Question { field, test })
+  prove if @fields[field] is :numeric(histogram) {
+    yes == @passing(Question { field, test: :at_most(histogram.bins.items()[at].high) })
+  }
+
+  (Question { field, test }, yes)
 }
 
 fn FieldTally.test_count(self) -> Size {

@@ -105,3 +105,52 @@ spec fn Tallies.passing(self, question: Question) -> List<Size> {
   range_list(0, @counts.size)
     .map(label => Size.of(count_answering(@seen, question, true, label)) else 0)
 }
+
+// What holds of the winner among these tallies' gains holds of its question.
+proof fn Tallies.winner_wins(
+  self,
+  gains: [List<Gain?>],
+  winner: Winner,
+  question: Question,
+  found: Evidence,
+) {
+  require gains.size == @fields.size and every field, row in gains { @has_gains(field, row) }
+  require winner.wins_among(gains)
+  require question.field == winner.field
+  require identical(@gain_of(question), @gain_at(winner.field, winner.at))
+  require every at: Size {
+    @comes_before(winner.field, at, question) == (at < winner.at)
+  }
+
+  require identical(found.gain, winner.gain) and identical(found.rival_gain, winner.rival_gain)
+
+  claim @is_won_by(question, found)
+
+  prove every field, row in gains {
+    every at, entry in row { identical(entry, @gain_at(field, at)) }
+  }
+
+  prove every field, row in gains {
+    every most: F64 { @gains_at_most(field, most) == are_at_most(row, most) }
+  }
+
+  prove every field, row in gains {
+    every entry in row {
+      if entry is some(gain) { @has_gain(field, gain) }
+    }
+  }
+
+  prove every gain: F64 { @is_among_the_best(gain) == is_equal_to_best(gain, gains) }
+  prove @has_no_equal_before(question)
+}
+
+// Whether these are the gains of all of a field's questions, in order.
+spec fn Tallies.has_gains(self, field: Size, gains: [Gain?]) -> Bool {
+  every at: Size {
+    if at < gains.size {
+      identical(gains[at], @gain_at(field, at))
+    } else {
+      @gain_at(field, at) is none
+    }
+  }
+}

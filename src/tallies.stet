@@ -2,6 +2,7 @@
 
 part choosing, justified, sizing
 
+import ./contest { Winner, are_at_most, is_equal_to_best, winner_of }
 import ./count_table { CountTable }
 import ./counts { count_bytes, labels_seen, zeros }
 import ./evidence { Bits, Evidence, Gain, Probability, bound, information_gain }
