@@ -81,11 +81,11 @@ spec fn may_be_preferred(kept: Standing, dropped: Standing) -> Bool {
 // The lowest comes first. Suspending a leaf throws its tallies away, so an active one's promise
 // counts double, and it wins a tie. Otherwise leaves of about equal promise could keep replacing
 // each other, and none would tally enough to split.
-fn Standing.sort_key(self) -> (F64, Bool, F64) {
+fn Standing.sort_key(self, at: Int) -> (F64, Bool, F64, Int) {
   weighted = if @is_active { 2.0 * @promise } else { @promise }
 
-  // The last part settles no real tie, but the prover doesn't know that doubling is exact.
-  (-weighted, not @is_active, -@promise)
+  // The third part settles no real tie, but the prover doesn't know that doubling is exact.
+  (-weighted, not @is_active, -@promise, at)
 }
 
 fn most_promising(leaves: [Leaf], capacity: Size, now: Size) -> List<Bool> {
@@ -101,32 +101,33 @@ fn most_promising(leaves: [Leaf], capacity: Size, now: Size) -> List<Bool> {
 
   if leaves.size <= capacity { return List.filled(leaves.size, true) }
 
-  var ranking = List.filled_by(leaves.size, at => (standing_of(leaves[at], now).sort_key(), at))
+  var ranking = List.filled_by(leaves.size, at => standing_of(leaves[at], now).sort_key(at))
   spec unsorted = ranking
-  prove every entry in unsorted { not entry.0.0.is_nan() and not entry.0.2.is_nan() }
+  prove every entry in unsorted { not entry.0.is_nan() and not entry.2.is_nan() }
   ranking.sort()
-  prove ranking.all_distinct(entry => entry.1)
+  prove ranking.all_distinct(entry => entry.3)
   prove every entry in ranking {
-    0 <= entry.1 < leaves.size and identical(entry.0, standing_of(leaves[entry.1], now).sort_key())
+    0 <= entry.3 < leaves.size
+      and identical(entry, standing_of(leaves[entry.3], now).sort_key(entry.3))
   }
 
-  prove every entry in ranking { not entry.0.0.is_nan() and not entry.0.2.is_nan() }
+  prove every entry in ranking { not entry.0.is_nan() and not entry.2.is_nan() }
   prove every j in 0..ranking.size {
-    every i in 0..j { ranking[i].0 <= ranking[j].0 }
+    every i in 0..j { ranking[i] <= ranking[j] }
   }
 
   prove every at in 0..leaves.size {
-    any entry in ranking { entry.1 == at }
+    any entry in ranking { entry.3 == at }
   } by {
-    prove unsorted[at].1 == at
+    prove unsorted[at].3 == at
   }
 
   var chosen = List.filled(leaves.size, false)
   for rank in 0..capacity {
     invariant chosen.count(is_chosen => is_chosen) == rank
-    invariant every place, entry in ranking { chosen[entry.1] == (place < rank) }
+    invariant every place, entry in ranking { chosen[entry.3] == (place < rank) }
 
-    chosen[ranking[rank].1] = true
+    chosen[ranking[rank].3] = true
   }
 
   chosen
