@@ -45,13 +45,13 @@ fn Tallies.gains_about(self, field: Size) -> List<Gain?> {
     invariant gains.size == at
       and every done, gain in gains { identical(gain, @gain_at(field, done)) }
 
-    test = @fields[field].next_test(at, edit yes)
-    prove yes == @passing(Question { field, test })
-    prove if @fields[field] is :numeric(histogram) {
-      yes == @passing(Question { field, test: :at_most(histogram.bins.items()[at].high) })
+    @fields[field].count_next(at, edit yes)
+    prove match @fields[field] {
+      :numeric(histogram) =>
+        yes == @passing(Question { field, test: :at_most(histogram.bins.items()[at].high) })
+      :categorical(_) => yes == @passing(Question { field, test: :equals(at) })
     }
 
-    prove identical(@gain_at(field, at), @gain_of(Question { field, test }))
     gains.push(information_gain(@counts, yes))
   }
 
@@ -67,13 +67,16 @@ fn Tallies.question_at(self, field: Size, at: Size) -> (Question, List<Size>) {
   claim every other: Size { @comes_before(field, other, result.0) == (other < at) }
 
   var yes = zeros(@counts.size)
-  for earlier in 0..at {
-    invariant if @fields[field] is :numeric(histogram) { histogram.counts_bins(earlier, yes) }
+  for next in 0..at + 1 {
+    invariant match @fields[field] {
+      :numeric(histogram) => histogram.counts_bins(next, yes)
+      :categorical(rows) => next == 0 or yes == rows.row(next - 1)
+    }
 
-    _ = @fields[field].next_test(earlier, edit yes)
+    @fields[field].count_next(next, edit yes)
   }
 
-  test = @fields[field].next_test(at, edit yes)
+  test = @fields[field].test_at(at)
   prove yes == @passing(Question { field, test })
   prove if @fields[field] is :numeric(histogram) {
     yes == @passing(Question { field, test: :at_most(histogram.bins.items()[at].high) })
@@ -89,13 +92,17 @@ fn FieldTally.test_count(self) -> Size {
   }
 }
 
-// Returns a test, and turns the previous test's counts of the examples that pass into this one's.
-fn FieldTally.next_test(self, at: Size, edit yes: [Size]) -> Test {
+fn FieldTally.test_at(self, at: Size) -> Test {
   match self {
-    :numeric(histogram) => :at_most(histogram.next_threshold(at, edit yes))
-    :categorical(rows) => {
-      yes.copy_from(rows.row(at))
-      :equals(at)
-    }
+    :numeric(histogram) => :at_most(histogram.threshold(at))
+    :categorical(_) => :equals(at)
+  }
+}
+
+// Turns the previous test's counts of the examples that pass into this one's.
+fn FieldTally.count_next(self, at: Size, edit yes: [Size]) {
+  match self {
+    :numeric(histogram) => histogram.count_next(at, edit yes)
+    :categorical(rows) => yes.copy_from(rows.row(at))
   }
 }

@@ -169,17 +169,21 @@ fn merge_pair(
 // Gap 0 is above the lowest bin.
 pub fn Histogram.gap_count(self) -> Size { max(@bins.size - 1, 0) }
 
-// Returns a threshold in a gap. Given the previous gap's counts, or zeros for the first, it makes
-// them the counts by label of the values that are at most this threshold.
-pub fn Histogram.next_threshold(self, gap: Size, edit at_most: [Size]) -> F64 {
-  claim if @counts_bins(gap, old at_most) { @counts_bins(gap + 1, at_most) }
-  claim every label in 0..at_most.size {
+// Returns a threshold in a gap.
+pub fn Histogram.threshold(self, gap: Size) -> F64 {
+  claim every label in 0..@rows.label_count {
     count_at_most(@seen, result, label) == count_at_most(@seen, @bins.items()[gap].high, label)
   }
 
-  below = @bins.items()[gap]
-  add_to(edit at_most, @rows.row(below.row))
-  threshold_between(below.high, @bins.items()[gap + 1].low)
+  threshold_between(@bins.items()[gap].high, @bins.items()[gap + 1].low)
+}
+
+// Given the previous gap's counts, or zeros for the first, makes them the counts by label of the
+// values that are below this gap.
+pub fn Histogram.count_next(self, gap: Size, edit at_most: [Size]) {
+  claim if @counts_bins(gap, old at_most) { @counts_bins(gap + 1, at_most) }
+
+  add_to(edit at_most, @rows.row(@bins.items()[gap].row))
 }
 
 // Whether these are the counts by label of the samples in the first `size` bins.

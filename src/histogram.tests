@@ -9,8 +9,8 @@ fn histogram_of(limit: BinLimit, examples: [(F64, Bool)]) -> Histogram {
 fn Histogram.thresholds(self) -> List<(F64, List<Size>)> {
   var found = List<(F64, List<Size>)>(), at_most: List<Size> = [0, 0]
   for gap in 0..@gap_count() {
-    threshold = @next_threshold(gap, edit at_most)
-    found.push((threshold, at_most))
+    @count_next(gap, edit at_most)
+    found.push((@threshold(gap), at_most))
   }
 
   found
