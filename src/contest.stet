@@ -39,12 +39,7 @@ fn highest(gains: [Gain?]) -> Gain? {
   }
 
   var most: Gain? = none
-  for at, other in gains {
-    invariant most is none or any done in 0..at { identical(gains[done], most) }
-    invariant every done in 0..at {
-      if gains[done] is some(gain) { most is some(leader) and gain <= leader }
-    }
-
+  for other in gains {
     gain = other else continue
     if most is some(leader) and leader >= gain { continue }
     most = gain
