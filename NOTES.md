@@ -1,7 +1,10 @@
 # Notes
 
 ## Open questions about the spec
-None.
+- **Should a promise be exactly twice another whenever it is on paper?** Promises are compared just
+  as they're worked out, in floating point. One that's capped by a leaf's unusual examples is rounded
+  twice, so at exactly twice on paper, its last digit can decide whether an active leaf stays.
+  Dividing only once would settle that, but would change how promise is worked out.
 
 ## Rules that must always hold
 1. A leaf never splits while all its examples share a label.
