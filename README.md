@@ -70,9 +70,9 @@ equal to the highest if it's within a billionth of a bit of it.
 
 When memory is short, the leaves where a split could put the least of the stream right are
 suspended. That share is a leaf's promise. Suspended leaves lose their tallies, but still count labels
-and predict. One resumes when there's room, or when it has more than twice the promise of an active
-leaf, so that leaves of about equal promise don't keep replacing each other. The tree never undoes a
-split or forgets, so it suits a stream whose pattern doesn't change.
+and predict. One resumes if there's room, or in place of an active leaf with less than half its
+promise, so that leaves of about equal promise don't keep replacing each other. The tree never undoes
+a split or forgets, so it suits a stream whose pattern doesn't change.
 
 Leave room for many leaves' tallies if you can. With room for very few, learning can stall, above all
 if `tie_limit` is 0.
@@ -116,9 +116,9 @@ These hold for every call that returns. That no call panics is only tested.
   or twice the node count if that's more. A review activates as many as the budget has room for, or
   none if the tree is full. It frees memory before it takes more.
 - A review leaves no leaf suspended that has more than twice the promise of an active one, and an
-  active leaf only gives way to a suspended one that has more than twice its own. Of two leaves that
-  were both active, or both suspended, the less promising is never preferred. Working out a leaf's
-  promise is only tested.
+  active leaf never loses its tallies to a suspended one that has at most twice its own. Of two leaves
+  that were both active, or both suspended, the less promising is never preferred. Working out a
+  leaf's promise is only tested.
 
 ## What's only tested
 - That gains which are equal on paper come out within a billionth of a bit of each other.

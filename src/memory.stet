@@ -11,9 +11,10 @@ pub fn share_out(edit leaves: [Leaf], capacity: Size, schema: Schema, bins: BinL
   claim every kept, active in leaves {
     every dropped, suspended in leaves {
       if active.is_active() and not suspended.is_active() {
+        (winner, loser) = ((old leaves)[kept], (old leaves)[dropped])
         may_be_preferred(
-          standing_of((old leaves)[kept], now),
-          standing_of((old leaves)[dropped], now),
+          Standing { promise: winner.promise(now), is_active: winner.is_active() },
+          Standing { promise: loser.promise(now), is_active: loser.is_active() },
         )
       }
     }
@@ -23,8 +24,7 @@ pub fn share_out(edit leaves: [Leaf], capacity: Size, schema: Schema, bins: BinL
   claim every kept, active in leaves {
     every dropped, suspended in leaves {
       if active.is_active() and not suspended.is_active() {
-        standing_of((old leaves)[dropped], now).promise
-          <= 2.0 * standing_of((old leaves)[kept], now).promise
+        (old leaves)[dropped].promise(now) <= 2.0 * (old leaves)[kept].promise(now)
       }
     }
   }
