@@ -1,10 +1,10 @@
 # Notes
 
 ## Open questions about the spec
-- **Should a promise be exactly twice another whenever it is on paper?** Promises are compared just
-  as they're worked out, in floating point. One that's capped by a leaf's unusual examples is rounded
-  twice, so at exactly twice on paper, its last digit can decide whether an active leaf stays.
-  Dividing only once would settle that, but would change how promise is worked out.
+- **Should restoring have a ceiling of its own, when no budget is given?** The budget is then the one
+  in the save. So a save that's forged to have a vast budget and a vast number of bins is a lawful
+  tree, and runs out of memory just as `Tree` would with those options. Giving `restore` a budget
+  prevents that, but also prompts a review.
 
 ## Rules that must always hold
 1. A leaf never splits while all its examples share a label.
@@ -19,6 +19,11 @@
    no review leaves a leaf suspended that has more than twice the promise of an active one.
 8. The rules that I read say just what the tree predicts.
 9. Of equally good questions, the earliest is asked.
+10. Saving in full and restoring, at any point and however often, changes no later answer.
+11. Restoring either refuses, or gives a tree that keeps all these rules. Bad bytes never cause a
+    panic or a hang, and the tallies keep to the budget while it restores, too.
+12. A light save predicts just what the original did.
+13. The same calls give the same bytes on any machine, and every later version reads today's saves.
 
 ## Other rules that a user would notice
 - The first example can't be predicted, and counts as a miss in the accuracy.
@@ -35,6 +40,8 @@
 - A leaf's promise is the share of the stream that it gets wrong, but no more than the share that
   differs from its usual values, since nothing can divide identical examples. That second share is an
   estimate, which may be up to double.
+- Promises are compared as they're worked out, in floating point, so rounding may decide at exactly
+  twice.
 - With `tie_limit` at 0, a noisy leaf may never split, and so keep its memory for good.
 - Once the node budget has no room for a split, every leaf is suspended.
 - `leaf_bytes` is the most that a leaf's tallies take, including the allocator's rounding, so a full
@@ -44,3 +51,11 @@
   in `status is "not married"`. So it does if the name is empty, or has a quote, a control character
   or any spacing other than single spaces between words.
 - A part of the tree whose leaves all predict one label is a single rule, with their counts added up.
+- Bytes that don't begin with a save's whole eight-byte mark aren't a saved tree. Any other change is
+  damage, even to the format number: only a save that's intact is called newer.
+- A save that's bad is refused as such, even if the budget that's given is too small as well. The
+  tallies that a smaller budget leaves out are still checked.
+- A save is damaged if it has fewer active leaves than a review would have left it, or a question or a
+  tally that the branches above it rule out.
+- A save of more than 2^55 examples is damaged. No stream is that long, and the counts need room to
+  go on.
