@@ -45,6 +45,7 @@ demo/main.stet is a longer example, with noisy labels. `stet build demo/main.ste
 | `rules()` | Returns rules that you can print or take apart. Any example meets exactly one. |
 | `accuracy()`, `correct`, `examples` | Say how many examples were predicted before they were learned. |
 | `node_count()`, `leaf_count()`, `active_leaves()` | Say how large the tree is, and how many leaves have tallies. |
+| `fields()`, `labels()` | Return what was declared, in order. A field's `kind` has its categories. |
 | `set_max_tally_bytes(bytes)` | Changes the memory budget at once. |
 
 An example has a value for each field, in the order that you declared them. A call fails with

@@ -101,7 +101,7 @@ pub fn Tree.new(
 ) -> Tree fails BadSchema | BudgetTooSmall {
   claim if succeeds { identical(result.options, options) and result.examples == 0 }
   claim if succeeds {
-    result.schema.fields == old fields and result.schema.labels == old labels
+    result.fields() == old fields and result.labels() == old labels
   }
 
   declared = Schema(fields, labels)
@@ -306,6 +306,11 @@ fn Tree.review(edit self, budget: Size) {
   // A review ranks every leaf, so a large tree has them less often.
   @next_review = @examples + max(review_interval, 2 * @node_count())
 }
+
+// The fields, each with its categories, in the order that they were declared.
+pub fn Tree.fields(self) -> [Field] { @schema.fields }
+
+pub fn Tree.labels(self) -> [Text] { @schema.labels }
 
 pub fn Tree.node_count(self) -> Size { @shape.nodes.size }
 

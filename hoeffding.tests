@@ -17,6 +17,12 @@ test "a new tree has no prediction and no accuracy" {
   expect tree.predict(day(5.0, "clear")) is none and tree.accuracy() is none
 }
 
+test "a tree tells its fields, categories and labels, in order" {
+  tree = sailing()
+  expect tree.fields() == [Field.numeric("wind"), Field.categorical("sky", ["clear", "rain"])]
+  expect tree.labels() == ["sail", "stay"]
+}
+
 test "the default options are those in the README" {
   expect sailing().options == Options {
     doubt: 1e-7,
