@@ -2,7 +2,10 @@
 
 pub module
 
+part src/saving
+
 import ./src/counts { zeros }
+import ./src/envelope
 import ./src/evidence
 import ./src/histogram
 import ./src/leaf { Leaf }
@@ -13,6 +16,7 @@ import ./src/rules { rules_of }
 import ./src/schema { Reading, Schema }
 import ./src/shape { Place, Shape }
 import ./src/tallies { Split, planned_bytes, tallies_bytes }
+import ./src/wire { Reader, Writer, check }
 
 pub type Kind = schema.Kind
 
@@ -20,6 +24,7 @@ pub type Field = schema.Field
 pub type Value = schema.Value
 pub type BadSchema = schema.BadSchema
 pub type BadExample = schema.BadExample
+pub type BadSave = envelope.BadSave
 
 pub type Prediction = prediction.Prediction
 pub type Rule = rules.Rule
@@ -302,10 +307,11 @@ fn Tree.review(edit self, budget: Size) {
   capacity = if @has_room_to_split() { budget / @leaf_bytes } else { 0 }
   share_out(edit @leaves, capacity, @schema, @options.bins, @examples)
   @options.max_tally_bytes = budget
-
-  // A review ranks every leaf, so a large tree has them less often.
-  @next_review = @examples + max(review_interval, 2 * @node_count())
+  @next_review = @examples + review_period(@node_count())
 }
+
+// A review ranks every leaf, so a large tree has them less often.
+fn review_period(nodes: Size) -> Int { max(review_interval, 2 * nodes) }
 
 // The fields, each with its categories, in the order that they were declared.
 pub fn Tree.fields(self) -> [Field] { @schema.fields }

@@ -4,10 +4,12 @@
 // still counts labels and predicts. Time is measured in the examples that the whole tree has
 // learned.
 
+import ./envelope { BadSave }
 import ./histogram { BinLimit }
 import ./question { Question, Seen, count_answering }
 import ./schema { Reading, Schema }
 import ./tallies { Tallies }
+import ./wire { Reader, Writer, check }
 
 // The values that most of a leaf's examples have, if there are any, found by Boyer and Moore's
 // majority vote. At least `lead` examples have had this hash.
@@ -89,7 +91,27 @@ pub fn Leaf.promise(self, now: Size) -> Share {
   if fixable == 0.0 { 0.0 } else { fixable / F64(now - @votes_since) }
 }
 
-// A collision makes two examples seem alike, which only affects a leaf's promise.
+// Writes all but its tallies.
+pub fn Leaf.save(self, edit out: Writer) {
+  out.size(@votes_since)
+  out.counts(@votes)
+  out.size(@tallied)
+  out.word(@usual.hash)
+  out.size(@usual.lead)
+}
+
+// Returns a suspended leaf.
+pub fn Leaf.restore(edit input: Reader, label_count: Size, now: Size) -> Leaf fails BadSave {
+  votes_since = input.size(most: now)
+  votes = input.counts(label_count, now - votes_since)
+  tallied = input.size(most: votes.sum())
+  usual = Usual { hash: input.word(), lead: input.size(most: tallied) }
+  check((tallied - usual.lead) % 2 == 0)  // The rest were paired off.
+  Leaf { votes, votes_since, tallied, usual }
+}
+
+// A collision makes two examples seem alike, which only affects a leaf's promise. Saves hold these
+// hashes, so the function can't change.
 fn hash_of(example: [Reading]) -> u64 {
   var hash: u64 = 0
   for reading in example {

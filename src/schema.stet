@@ -1,6 +1,9 @@
 // What a tree's examples look like. This is the one place where outside input is checked, and where
 // the names of labels and categories become positions.
 
+import ./envelope { BadSave }
+import ./wire { Reader, Writer }
+
 pub data Field { name: Text, kind: Kind }
 pub type Kind = numeric | categorical(List<Text>)
 
@@ -151,4 +154,34 @@ fn Schema.read_value(self, at: Size, value: Value) -> Reading fails BadExample {
       :category(@category_positions[at].get(name) else fail :unknown_category(field.name, name))
     }
   }
+}
+
+// Writes the list of fields and the list of labels. A field is its name and a list of categories,
+// which is empty if it's numeric.
+pub fn Schema.save(self, edit out: Writer) {
+  out.size(@fields.size)
+  for field in @fields {
+    out.name(field.name)
+    match field.kind {
+      :numeric => out.names([])
+      :categorical(categories) => out.names(categories)
+    }
+  }
+
+  out.names(@labels)
+}
+
+pub fn Schema.restore(edit input: Reader) -> Schema fails BadSave {
+  var fields = List<Field>()
+  for _ in 0..input.size() {
+    name = input.name()
+    categories = input.names()
+    fields.push(Field {
+      name,
+      kind: if categories.is_empty() { :numeric } else { :categorical(categories) },
+    })
+  }
+
+  labels = input.names()
+  Schema(fields, labels) catch _ { fail :damaged }
 }

@@ -2,8 +2,10 @@
 // the root first and children after their parent, so no walk has to recurse, however deep the tree
 // is.
 
-import ./question { Question, passes }
+import ./envelope { BadSave }
+import ./question { Question, Test, passes }
 import ./schema { Reading }
+import ./wire { Reader, Writer, check }
 
 pub type Node = leaf(Size) | branch(question: Question, yes: Size, no: Size)
 
@@ -45,4 +47,58 @@ pub fn Shape.split(edit self, place: Place, question: Question, new_leaf: Size) 
   @nodes[place.node] = :branch(question, @nodes.size, @nodes.size + 1)
   @nodes.push(:leaf(place.leaf))
   @nodes.push(:leaf(new_leaf))
+}
+
+pub fn Shape.leaf_count(self) -> Size { (@nodes.size + 1) / 2 }
+
+const leaf_tag = 0
+const cut_tag = 1
+const category_tag = 2
+
+// Writes the list of nodes. Each begins with a tag. A leaf then has its number, and a branch has
+// its cut or its category, its field, and where yes and no lead.
+pub fn Shape.save(self, edit out: Writer) {
+  out.size(@nodes.size)
+  for node in @nodes {
+    match node {
+      :leaf(leaf) => out.counts([leaf_tag, leaf])
+      :branch(question, yes, no) => {
+        match question.test {
+          :at_most(threshold) => {
+            out.size(cut_tag)
+            out.number(threshold)
+          }
+          :equals(category) => out.counts([category_tag, category])
+        }
+
+        out.counts([question.field, yes, no])
+      }
+    }
+  }
+}
+
+pub fn Shape.restore(edit input: Reader, max_nodes: Size) -> Shape fails BadSave {
+  size = input.size(most: max_nodes)
+  check(size % 2 == 1)
+
+  var nodes = List<Node>()
+  for at in 0..size {
+    node = restore_node(edit input)
+    if node is :branch(_, yes, no) { check(at < yes < no < size) }
+    nodes.push(node)
+  }
+
+  Shape { nodes }
+}
+
+fn restore_node(edit input: Reader) -> Node fails BadSave {
+  test: Test = match input.size() {
+    shape.leaf_tag => return :leaf(input.size())
+    shape.cut_tag => :at_most(input.number())
+    shape.category_tag => :equals(input.size())
+    else => fail :damaged
+  }
+
+  question = Question { field: input.size(), test }
+  :branch(question, input.size(), input.size())
 }

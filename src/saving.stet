@@ -1,0 +1,99 @@
+// Saves a tree as bytes, and restores it from them. In format 1, the envelope's body is:
+//
+//     declarations  see Schema.save
+//     options       in the order that Options has them
+//     counts        examples, correct, retired and next_review
+//     nodes         see Shape.save
+//     leaves        each in turn, see Leaf.save
+//
+// People keep their saves, so a change to any of these needs a new format, beside a reader for
+// this.
+
+part of hoeffding
+
+// No stream is this long, and a restored tree's counts need room to go on.
+const most_examples = 1 << 55
+
+// Returns the tree without its tallies. It restores to one that predicts the same, and whose leaves
+// gather their evidence for a split afresh.
+pub fn Tree.save_light(self) -> List<u8> {
+  var out = Writer { bytes: envelope.unsealed() }
+  @schema.save(edit out)
+  @options.save(edit out)
+  out.counts([@examples, @correct, @retired, @next_review])
+  @shape.save(edit out)
+  for leaf in @leaves { leaf.save(edit out) }
+
+  envelope.seal(edit out.bytes)
+  out.bytes
+}
+
+pub fn Tree.restore(save: [u8]) -> Tree fails BadSave {
+  var input = Reader { rest: envelope.body_of(save) }
+  var tree = Tree.restore_suspended(edit input)
+  check(input.rest.is_empty())
+
+  tree.review(tree.options.max_tally_bytes)
+  tree
+}
+
+// Reads all but the tallies.
+fn Tree.restore_suspended(edit input: Reader) -> Tree fails BadSave {
+  declared = Schema.restore(edit input)
+  options = Options.restore(edit input)
+  leaf_bytes = tallies_bytes(declared, options.bins)
+  check(leaf_bytes <= options.max_tally_bytes)
+
+  examples = input.size(most: most_examples)
+  correct = input.size(most: max(examples - 1, 0))  // The first example is always a miss.
+  retired = input.size()
+  next_review = input.size()
+
+  branches = Shape.restore(edit input, options.max_nodes)
+  check(examples < next_review <= examples + review_period(branches.nodes.size))
+
+  var leaves = List<Leaf>()
+  for _ in 0..branches.leaf_count() {
+    leaves.push(Leaf.restore(edit input, declared.labels.size, examples))
+  }
+
+  check(counts_add_up(leaves, retired, examples))
+  Tree {
+    schema: declared,
+    options,
+    shape: branches,
+    leaves,
+    leaf_bytes: Positive(leaf_bytes),
+    next_review,
+    retired,
+    examples,
+    correct,
+  }
+}
+
+// Each example was tallied in one leaf, past or present, and is a vote in at most one. Every leaf
+// but the first was given some votes by its parent.
+fn counts_add_up(leaves: [Leaf], retired: Size, examples: Size) -> Bool {
+  retired + leaves.sum(leaf => i128(leaf.tallied)) == examples
+    and leaves.sum(leaf => i128(leaf.votes.sum())) <= examples
+    and if leaves.size == 1 {
+      retired == 0
+    } else {
+      leaves.all(leaf => leaf.votes.sum() > leaf.tallied)
+    }
+}
+
+fn Options.save(self, edit out: Writer) {
+  out.number(@doubt)
+  out.number(@tie_limit)
+  out.counts([@check_every, @bins, @max_nodes, @max_tally_bytes])
+}
+
+fn Options.restore(edit input: Reader) -> Options fails BadSave {
+  doubt = Probability.of(input.number()) else fail :damaged
+  tie_limit = Bits.of(input.number()) else fail :damaged
+  check_every = Positive.of(input.size()) else fail :damaged
+  bins = BinLimit.of(input.size()) else fail :damaged
+  max_nodes = Positive.of(input.size()) else fail :damaged
+  Options { doubt, tie_limit, check_every, bins, max_nodes, max_tally_bytes: input.size() }
+}

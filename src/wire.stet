@@ -1,0 +1,78 @@
+// The pieces that a save's body is made of. Every count, position and number is a word of 8 bytes,
+// with the lowest first, so a save doesn't grow as its counts do. A number is its bits. A list or a
+// name is its size, and then its items or its UTF-8.
+
+import ./envelope { BadSave }
+
+pub const word_bytes = 8
+
+pub type Writer { pub bytes: List<u8> }
+
+pub fn Writer.word(edit self, word: u64) { @bytes.put_le64(word) }
+
+pub fn Writer.size(edit self, size: Size) { @word(u64(size)) }
+
+pub fn Writer.number(edit self, number: F64) { @word(number.bits()) }
+
+// The reader has to know how many there are.
+pub fn Writer.counts(edit self, counts: [Size]) {
+  for count in counts { @size(count) }
+}
+
+pub fn Writer.name(edit self, name: Str) {
+  @size(name.size)
+  @bytes.extend(name)
+}
+
+pub fn Writer.names(edit self, names: [Text]) {
+  @size(names.size)
+  for name in names { @name(name) }
+}
+
+// Refuses a save that breaks a rule.
+pub fn check(holds: Bool) fails BadSave {
+  if not holds { fail :damaged }
+}
+
+// A list grows only as its items are read, so a size that's merely stated takes no memory.
+pub data Reader { rest: [u8] }
+
+pub fn Reader.bytes(edit self, size: Size) -> [u8] fails BadSave {
+  check(size <= @rest.size)
+  bytes = @rest[..size]
+  @rest = @rest[size..]
+  bytes
+}
+
+pub fn Reader.word(edit self) -> u64 fails BadSave { @bytes(word_bytes).load_le64(0) }
+
+pub fn Reader.size(edit self, most: Int = Size.largest()) -> Size fails BadSave {
+  size = Size.of(@word()) else fail :damaged
+  check(size <= most)
+  size
+}
+
+pub fn Reader.number(edit self) -> F64 fails BadSave { F64.from_bits(@word()) }
+
+// Reads this many counts, which add up to no more than `most`.
+pub fn Reader.counts(edit self, size: Size, most: Size) -> List<Size> fails BadSave {
+  var counts = List<Size>(), left = most
+  for _ in 0..size {
+    count = @size(most: left)
+    counts.push(count)
+    left -= count
+  }
+
+  counts
+}
+
+pub fn Reader.name(edit self) -> Text fails BadSave {
+  size = @size()
+  @bytes(size).utf8() else fail :damaged
+}
+
+pub fn Reader.names(edit self) -> List<Text> fails BadSave {
+  var names = List<Text>()
+  for _ in 0..@size() { names.push(@name()) }
+  names
+}
