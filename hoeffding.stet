@@ -12,6 +12,7 @@ import ./src/leaf { Leaf }
 import ./src/memory { share_out }
 import ./src/prediction { prediction_from }
 import ./src/question { Seen }
+import ./src/region { check_paths }
 import ./src/rules { rules_of }
 import ./src/schema { Reading, Schema }
 import ./src/shape { Place, Shape }

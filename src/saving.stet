@@ -32,6 +32,7 @@ pub fn Tree.restore(save: [u8]) -> Tree fails BadSave {
   var input = Reader { rest: envelope.body_of(save) }
   var tree = Tree.restore_suspended(edit input)
   check(input.rest.is_empty())
+  check_paths(tree.shape, tree.schema)
 
   tree.review(tree.options.max_tally_bytes)
   tree

@@ -1,0 +1,179 @@
+// Saves that pass the check for damage, but describe a tree that breaks its own rules.
+
+import hoeffding { Field, Options, Tree }
+
+import ./forgery { ForgedLeaf, Forgery, category, cut, leaf }
+
+// It has split at 5, and its first leaf has had four examples since.
+fn just_split() -> Tree {
+  fields: List<Field> = [Field.numeric("x"), Field.categorical("sky", ["sun", "fog", "rain"])]
+  var tree = Tree(fields, ["a", "b"], Options { bins: 2 })
+  for _ in 0..100 {
+    _ = tree.learn([:number(0.0), :category("sun")], "a")
+    _ = tree.learn([:number(10.0), :category("sun")], "b")
+  }
+
+  for (x, sky, label) in [
+    (1.0, "fog", "a"),
+    (2.0, "sun", "a"),
+    (0.0, "sun", "a"),
+    (4.0, "rain", "b"),
+  ] {
+    _ = tree.learn([:number(x), :category(sky)], label)
+  }
+
+  tree
+}
+
+fn expect_damaged(forgery: Forgery) { expect Tree.restore(forgery.bytes()) fails :damaged }
+
+test "a save is laid out as its format says" {
+  expect just_split().save_light() == Forgery {}.bytes()
+}
+
+test "a save in the next format is refused as newer" {
+  expect Tree.restore(Forgery { format: 2 }.bytes()) fails :newer_format(2)
+}
+
+test "declarations and options that no tree could have are refused" {
+  expect_damaged(
+    each(
+      Forgery { fields: [] },
+      Forgery { fields: [("x", []), ("x", ["sun", "fog", "rain"])] },
+      Forgery { fields: [("x", []), ("sky", ["sun", "fog", "sun"])] },
+      Forgery { labels: ["a", "a"] },
+      Forgery { doubt: 1.0 },
+      Forgery { doubt: F64.nan() },
+      Forgery { tie_limit: -1.0 },
+      Forgery { check_every: 0 },
+      Forgery { bins: 1 },
+      Forgery { bins: 1 << 40 },
+      Forgery { max_nodes: 2 },
+      Forgery { max_tally_bytes: just_split().leaf_bytes - 1 },
+      Forgery { after: [0] },
+    )
+  )
+}
+
+test "counts that don't add up are refused" {
+  expect_damaged(
+    each(
+      Forgery { correct: 205 },
+      Forgery { correct: 204 },
+      Forgery { correct: -1 },
+      Forgery { examples: 205 },
+      Forgery { retired: 199 },
+      Forgery { next_review: 204 },
+      Forgery { next_review: 1205 },
+      Forgery { examples: (1 << 56) - 1, retired: (1 << 56) - 5, next_review: 1 << 56 },
+    )
+  )
+}
+
+test "so are a leaf's" {
+  var forgery = Forgery {}
+  forgery.leaves[0] = each(
+    ForgedLeaf { votes: [104, 1], tallied: 4 },
+    ForgedLeaf { votes: [3, 1], tallied: 4 },
+    ForgedLeaf { votes: [2, 1], tallied: 4 },
+    ForgedLeaf { votes: [1 << 56, 1 << 56], tallied: 4 },
+    ForgedLeaf { votes: [103, 1], tallied: 2 },
+    ForgedLeaf { votes: [103, 1], tallied: 4, lead: 6 },
+    ForgedLeaf { votes: [103, 1], tallied: 4, lead: 1 },
+    ForgedLeaf { votes: [103, 1], tallied: 4, since: 101 },
+    ForgedLeaf { votes: [103, 1], tallied: 4, since: 205 },
+  )
+
+  expect_damaged(forgery)
+}
+
+test "a tree that has never split has retired no examples" {
+  expect_damaged(Forgery { nodes: [leaf(0)], leaves: Forgery {}.leaves[..1] })
+}
+
+test "a stated count of a trillion nodes is refused, even if the node budget has room" {
+  stated_nodes = 1_000_000_000_000 + each(0, 1)
+  expect_damaged(Forgery { stated_nodes, max_nodes: each(10_000, 1 << 56) })
+}
+
+// A tree that's just made these nodes, with a vote in each leaf.
+fn shaped(take nodes: List<List<Int>>) -> Forgery {
+  leaves = List.filled((nodes.size + 1) / 2, ForgedLeaf { votes: [1, 0] })
+  Forgery { nodes, leaves, retired: 204 }
+}
+
+test "nodes that aren't a tree are refused" {
+  (first, second) = (cut(0, 5.0, 1, 2), category(1, 0, 3, 4))
+  expect Tree.restore(shaped([first, second, leaf(1), leaf(0), leaf(2)]).bytes()).node_count() == 5
+  expect_damaged(
+    each(
+      shaped([]),
+      shaped([cut(0, 5.0, 0, 2), leaf(0), leaf(1)]),
+      shaped([cut(0, 5.0, 1, 1), leaf(0), leaf(1)]),
+      shaped([cut(0, 5.0, 1, 3), leaf(0), leaf(1)]),
+      shaped([first, category(1, 0, 0, 4), leaf(1), leaf(0), leaf(2)]),
+      shaped([first, category(1, 0, 2, 4), leaf(1), leaf(0), leaf(2)]),
+      shaped([leaf(0), leaf(1), leaf(1)]),
+      shaped([first, leaf(0), leaf(0)]),
+      shaped([first, leaf(0), leaf(2)]),
+      shaped([first, leaf(0), leaf(1), leaf(2)]),
+      shaped([first, leaf(0), [3, 1]]),
+    )
+  )
+}
+
+test "a question that doesn't suit the declarations is refused" {
+  question = each(
+    cut(0, F64.nan(), 1, 2),
+    cut(0, F64.infinity(), 1, 2),
+    cut(0, -F64.infinity(), 1, 2),
+    cut(0, F64.max_value(), 1, 2),
+    cut(1, 5.0, 1, 2),
+    cut(2, 5.0, 1, 2),
+    category(0, 0, 1, 2),
+    category(1, 3, 1, 2),
+  )
+
+  expect_damaged(shaped([question, leaf(0), leaf(1)]))
+}
+
+test "so is one that the path to it has already answered" {
+  (at_five, is_sun) = (cut(0, 5.0, 1, 2), category(1, 0, 1, 2))
+  expect_damaged(
+    each(
+      shaped([at_five, cut(0, 5.0, 3, 4), leaf(1), leaf(0), leaf(2)]),
+      shaped([at_five, cut(0, 6.0, 3, 4), leaf(1), leaf(0), leaf(2)]),
+      shaped([at_five, leaf(0), cut(0, 5.0, 3, 4), leaf(1), leaf(2)]),
+      shaped([
+        at_five,
+        leaf(0),
+        category(1, 0, 3, 4),
+        leaf(1),
+        cut(0, 4.0, 5, 6),
+        leaf(2),
+        leaf(3),
+      ]),
+      shaped([is_sun, category(1, 1, 3, 4), leaf(1), leaf(0), leaf(2)]),
+      shaped([is_sun, leaf(0), category(1, 0, 3, 4), leaf(1), leaf(2)]),
+      shaped([
+        is_sun,
+        leaf(0),
+        category(1, 1, 3, 4),
+        leaf(1),
+        category(1, 2, 5, 6),
+        leaf(2),
+        leaf(3),
+      ]),
+    )
+  )
+}
+
+test "but both sides of a branch may ask the same question" {
+  nodes = each(
+    [cut(0, 5.0, 1, 2), category(1, 0, 3, 4), category(1, 0, 5, 6)],
+    [category(1, 0, 1, 2), cut(0, 5.0, 3, 4), cut(0, 5.0, 5, 6)],
+  )
+
+  expect Tree.restore(shaped(nodes + [leaf(0), leaf(2), leaf(1), leaf(3)]).bytes()).node_count()
+    == 7
+}
