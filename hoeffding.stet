@@ -16,7 +16,7 @@ import ./src/region { check_paths }
 import ./src/rules { rules_of }
 import ./src/schema { Reading, Schema }
 import ./src/shape { Place, Shape }
-import ./src/tallies { Split, planned_bytes, tallies_bytes }
+import ./src/tallies { SavedTallies, Split, Tallies, planned_bytes, tallies_bytes }
 import ./src/wire { Reader, Writer, check }
 
 pub type Kind = schema.Kind
@@ -304,11 +304,14 @@ fn Tree.review(edit self, budget: Size) {
       min(@leaves.size, budget / @leaf_bytes)
     }
 
-  // Tallies only serve to choose a split, so a tree that's full needs none.
-  capacity = if @has_room_to_split() { budget / @leaf_bytes } else { 0 }
-  share_out(edit @leaves, capacity, @schema, @options.bins, @examples)
+  share_out(edit @leaves, @capacity(budget), @schema, @options.bins, @examples)
   @options.max_tally_bytes = budget
   @next_review = @examples + review_period(@node_count())
+}
+
+// How many leaves may be active. Tallies only serve to choose a split, so a full tree needs none.
+fn Tree.capacity(self, budget: Size) -> Size {
+  if @has_room_to_split() { budget / @leaf_bytes } else { 0 }
 }
 
 // A review ranks every leaf, so a large tree has them less often.

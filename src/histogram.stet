@@ -5,9 +5,13 @@
 // merged. So the bins follow the data at any scale and in any order. No bin is ever divided, so the
 // counts on each side of a gap are exact, as the Hoeffding bound assumes.
 
-import ./count_table { CountTable }
+part saved_histogram
+
+import ./count_table { CountTable, SavedTable }
 import ./counts { add_to, count_bytes }
+import ./envelope { BadSave }
 import ./fixed_list { FixedList }
+import ./wire { Reader, Words, Writer, check }
 
 pub type BinLimit = Size where it >= 2
 
@@ -84,8 +88,11 @@ pub spec fn count_at_most(seen: [Sample], high: F64, label: Int) -> Int {
 pub fn Histogram.new(limit: BinLimit, label_count: Size) -> Histogram {
   claim result.limit == limit and result.rows.label_count == label_count and result.seen.is_empty()
 
-  bins = FixedList(limit + 1, Bin { low: 0.0, high: 0.0, size: 0, row: 0 })
-  Histogram { limit, bins, rows: CountTable(limit + 1, label_count) }
+  Histogram { limit, bins: no_bins(limit), rows: CountTable(limit + 1, label_count) }
+}
+
+fn no_bins(limit: BinLimit) -> FixedList<Bin> {
+  FixedList(limit + 1, Bin { low: 0.0, high: 0.0, size: 0, row: 0 })
 }
 
 // The size of a histogram's lists. They're made at full size, and never grow.

@@ -110,6 +110,22 @@ pub fn Leaf.restore(edit input: Reader, label_count: Size, now: Size) -> Leaf fa
   Leaf { votes, votes_since, tallied, usual }
 }
 
+// Whether it could have tallied examples with these labels, and no others, since that time.
+pub fn Leaf.could_have_tallied(self, counts: [Size], since: Size, now: Size) -> Bool {
+  for label, count in counts {
+    if count > @votes[label] { return false }
+  }
+
+  counted = counts.sum()
+  counted <= @tallied and @votes_since + (@votes.sum() - counted) <= since <= now - counted
+}
+
+// Gives a restored leaf the tallies that it had.
+pub fn Leaf.resume(edit self, take tallies: Tallies, since: Size) {
+  @tallies = tallies
+  @tallies_since = since
+}
+
 // A collision makes two examples seem alike, which only affects a leaf's promise. Saves hold these
 // hashes, so the function can't change.
 fn hash_of(example: [Reading]) -> u64 {

@@ -3,7 +3,7 @@
 
 import ./envelope { BadSave }
 import ./question { Question }
-import ./schema { Schema }
+import ./schema { Reading, Schema }
 import ./shape { Shape }
 import ./wire { check }
 
@@ -31,6 +31,15 @@ fn Region.new(schema: Schema) -> Region {
   Region { fields, was_asked }
 }
 
+// It has no number that isn't finite.
+pub fn Region.has(self, field: Size, reading: Reading) -> Bool {
+  match @fields[field] {
+    :numbers(low, high) => reading is :number(number) and low < number <= high
+    :categories(_) => reading is :category(category) and not @was_asked[field][category]
+    :only(category) => reading == :category(category)
+  }
+}
+
 // Returns what's left open by a yes and by a no, or none unless both answers are possible.
 fn Region.divided_by(self, question: Question) -> (Open, Open)? {
   open = try @fields.get(question.field)
@@ -53,8 +62,9 @@ fn Region.set_asked(edit self, question: Question, was_asked: Bool) {
 type Step = enter(node: Size, field: Size, open: Open) | leave(question: Question, open: Open)
 
 // Refuses the shape unless it leads to each node and each leaf's number just once, by questions
-// that divide their regions.
-pub fn check_paths(shape: Shape, schema: Schema) fails BadSave {
+// that divide their regions. Calls `check_leaf` with each leaf's number and region.
+pub fn check_paths(shape: Shape, schema: Schema, check_leaf: fn(Size, Region) fails BadSave)
+    fails BadSave {
   var region = Region(schema), steps: List<Step> = [:enter(0, 0, region.fields[0])]
   var is_reached = List.filled(shape.nodes.size, false)
   var is_placed = List.filled(shape.leaf_count(), false)
@@ -64,7 +74,10 @@ pub fn check_paths(shape: Shape, schema: Schema) fails BadSave {
         mark_once(edit is_reached, node)
         region.fields[field] = open
         match shape.nodes[node] {
-          :leaf(leaf) => mark_once(edit is_placed, leaf)
+          :leaf(leaf) => {
+            mark_once(edit is_placed, leaf)
+            check_leaf(leaf, region)
+          }
           :branch(question, yes, no) => {
             (if_yes, if_no) = region.divided_by(question) else fail :damaged
             steps.push(:leave(question, region.fields[question.field]))

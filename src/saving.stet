@@ -5,6 +5,8 @@
 //     counts        examples, correct, retired and next_review
 //     nodes         see Shape.save
 //     leaves        each in turn, see Leaf.save
+//     weight        0 for a light save, which ends here, or 1 for a full one
+//     tallies       for each active leaf: its number, when they began, their size, see Tallies.save
 //
 // People keep their saves, so a change to any of these needs a new format, beside a reader for
 // this.
@@ -14,9 +16,17 @@ part of hoeffding
 // No stream is this long, and a restored tree's counts need room to go on.
 const most_examples = 1 << 55
 
+type Weight = light | full
+
+// Returns bytes that restore to a tree which can't be told from this one. They hold some of the
+// examples' actual numbers.
+pub fn Tree.save(self) -> List<u8> { @save_as(:full) }
+
 // Returns the tree without its tallies. It restores to one that predicts the same, and whose leaves
 // gather their evidence for a split afresh.
-pub fn Tree.save_light(self) -> List<u8> {
+pub fn Tree.save_light(self) -> List<u8> { @save_as(:light) }
+
+fn Tree.save_as(self, weight: Weight) -> List<u8> {
   var out = Writer { bytes: envelope.unsealed() }
   @schema.save(edit out)
   @options.save(edit out)
@@ -24,18 +34,69 @@ pub fn Tree.save_light(self) -> List<u8> {
   @shape.save(edit out)
   for leaf in @leaves { leaf.save(edit out) }
 
+  out.size(Int(weight))
+  if weight is :full { @save_tallies(edit out) }
+
   envelope.seal(edit out.bytes)
   out.bytes
 }
 
-pub fn Tree.restore(save: [u8]) -> Tree fails BadSave {
-  var input = Reader { rest: envelope.body_of(save) }
-  var tree = Tree.restore_suspended(edit input)
-  check(input.rest.is_empty())
-  check_paths(tree.shape, tree.schema)
+fn Tree.save_tallies(self, edit out: Writer) {
+  for at, leaf in @leaves {
+    tallies = leaf.tallies else continue
+    var part = Writer {}
+    tallies.save(edit part)
+    out.counts([at, leaf.tallies_since])
+    out.sized(part.bytes)
+  }
+}
 
-  tree.review(tree.options.max_tally_bytes)
-  tree
+pub fn Tree.restore(save: [u8]) -> Tree fails BadSave {
+  Contents { tree, weight, kept } = Contents.read(save)
+  var restored = tree
+  for at, entry in kept {
+    one = entry else continue
+    tallies = Tallies.restore(SavedTallies.read(one.bytes, restored.schema, restored.options.bins))
+    restored.leaves[at].resume(tallies, one.since)
+  }
+
+  if weight is :light { restored.review(restored.options.max_tally_bytes) }
+  restored
+}
+
+// An active leaf's tallies, as the save has them.
+data Kept { since: Size, bytes: [u8] }
+
+// A save that's been checked in full, before any memory is taken for tallies.
+data Contents {
+  tree: Tree,  // All its leaves are suspended.
+  weight: Weight,
+  kept: List<Kept?>,  // One for each leaf.
+}
+
+fn Contents.read(save: [u8]) -> Contents fails BadSave {
+  var input = Reader { rest: envelope.body_of(save) }
+  tree = Tree.restore_suspended(edit input)
+  weight = Weight.all.get(input.size()) else fail :damaged
+
+  // A tree always has as many active leaves as its last review found room for.
+  capacity = if weight is :full { tree.capacity(tree.options.max_tally_bytes) } else { 0 }
+  var kept = List<Kept?>.filled(tree.leaves.size, none)
+  for _ in 0..min(capacity, kept.size) {
+    at = input.size(most: kept.size - 1)
+    check(kept[at] is none)
+    kept[at] = Kept { since: input.size(), bytes: input.sized() }
+  }
+
+  check(input.rest.is_empty())
+  check_paths(tree.shape, tree.schema, (at, region) => {
+    one = kept[at] else return
+    saved = SavedTallies.read(one.bytes, tree.schema, tree.options.bins)
+    check(tree.leaves[at].could_have_tallied(saved.counts, one.since, tree.examples))
+    saved.check_within(region)
+  })
+
+  Contents { tree, weight, kept }
 }
 
 // Reads all but the tallies.

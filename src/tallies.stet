@@ -1,14 +1,17 @@
 // What a leaf keeps in order to choose a question: how each one would divide the labels.
 
-part choosing, justified, sizing
+part choosing, justified, saved_tallies, sizing
 
 import ./contest { Winner, are_at_most, is_equal_to_best, winner_of }
-import ./count_table { CountTable }
+import ./count_table { CountTable, SavedTable }
 import ./counts { count_bytes, labels_seen, zeros }
+import ./envelope { BadSave }
 import ./evidence { Bits, Evidence, Gain, Probability, bound, information_gain }
-import ./histogram { BinLimit, Histogram, count_at_most, histogram_bytes }
+import ./histogram { BinLimit, Histogram, SavedHistogram, count_at_most, histogram_bytes }
 import ./question { Question, Seen, Test, count_answering }
+import ./region { Region }
 import ./schema { Kind, Reading, Schema }
+import ./wire { Reader, Writer, check }
 
 // A categorical field has a row of counts by label for each category.
 type FieldTally = numeric(Histogram) | categorical(CountTable)

@@ -4,9 +4,9 @@
 
 import ./envelope { BadSave }
 
-pub const word_bytes = 8
+const word_bytes = 8
 
-pub type Writer { pub bytes: List<u8> }
+pub data Writer { bytes: List<u8> = [] }
 
 pub fn Writer.word(edit self, word: u64) { @bytes.put_le64(word) }
 
@@ -19,10 +19,12 @@ pub fn Writer.counts(edit self, counts: [Size]) {
   for count in counts { @size(count) }
 }
 
-pub fn Writer.name(edit self, name: Str) {
-  @size(name.size)
-  @bytes.extend(name)
+pub fn Writer.sized(edit self, bytes: [u8]) {
+  @size(bytes.size)
+  @bytes.extend(bytes)
 }
+
+pub fn Writer.name(edit self, name: Str) { @sized(name) }
 
 pub fn Writer.names(edit self, names: [Text]) {
   @size(names.size)
@@ -37,7 +39,7 @@ pub fn check(holds: Bool) fails BadSave {
 // A list grows only as its items are read, so a size that's merely stated takes no memory.
 pub data Reader { rest: [u8] }
 
-pub fn Reader.bytes(edit self, size: Size) -> [u8] fails BadSave {
+fn Reader.bytes(edit self, size: Size) -> [u8] fails BadSave {
   check(size <= @rest.size)
   bytes = @rest[..size]
   @rest = @rest[size..]
@@ -66,13 +68,24 @@ pub fn Reader.counts(edit self, size: Size, most: Size) -> List<Size> fails BadS
   counts
 }
 
-pub fn Reader.name(edit self) -> Text fails BadSave {
-  size = @size()
-  @bytes(size).utf8() else fail :damaged
-}
+pub fn Reader.sized(edit self) -> [u8] fails BadSave { @bytes(@size()) }
+
+pub fn Reader.name(edit self) -> Text fails BadSave { @sized().utf8() else fail :damaged }
 
 pub fn Reader.names(edit self) -> List<Text> fails BadSave {
   var names = List<Text>()
   for _ in 0..@size() { names.push(@name()) }
   names
 }
+
+// Words that are read where they lie, without a copy.
+pub type Words { bytes: [u8] }
+
+pub fn Reader.words(edit self, count: i128) -> Words fails BadSave {
+  size = Size.of(count) else fail :damaged
+  Words { bytes: @bytes(Size.of(size * word_bytes) else fail :damaged) }
+}
+
+pub fn Words.size(self) -> Size { @bytes.size / word_bytes }
+
+pub fn Words.at(self, position: Int) -> u64 { @bytes.load_le64(position * word_bytes) }

@@ -2,7 +2,7 @@
 
 import hoeffding { Field, Options, Tree }
 
-import ./forgery { ForgedLeaf, Forgery, category, cut, leaf }
+import ./forgery { ForgedLeaf, ForgedTallies, Forgery, category, cut, leaf }
 
 // It has split at 5, and its first leaf has had four examples since.
 fn just_split() -> Tree {
@@ -25,10 +25,18 @@ fn just_split() -> Tree {
   tree
 }
 
-fn expect_damaged(forgery: Forgery) { expect Tree.restore(forgery.bytes()) fails :damaged }
+fn Forgery.light(self) -> Forgery { Forgery { ..self, weight: 0, tallies: [] } }
+
+fn expect_full_damaged(forgery: Forgery) { expect Tree.restore(forgery.bytes()) fails :damaged }
+
+fn expect_damaged(forgery: Forgery) {
+  expect_full_damaged(forgery)
+  expect Tree.restore(forgery.light().bytes()) fails :damaged
+}
 
 test "a save is laid out as its format says" {
-  expect just_split().save_light() == Forgery {}.bytes()
+  expect just_split().save() == Forgery {}.bytes()
+  expect just_split().save_light() == Forgery {}.light().bytes()
 }
 
 test "a save in the next format is refused as newer" {
@@ -99,7 +107,8 @@ test "a stated count of a trillion nodes is refused, even if the node budget has
 // A tree that's just made these nodes, with a vote in each leaf.
 fn shaped(take nodes: List<List<Int>>) -> Forgery {
   leaves = List.filled((nodes.size + 1) / 2, ForgedLeaf { votes: [1, 0] })
-  Forgery { nodes, leaves, retired: 204 }
+  tallies = List.filled_by(leaves.size, at => ForgedTallies { leaf: at })
+  Forgery { nodes, leaves, tallies, retired: 204 }
 }
 
 test "nodes that aren't a tree are refused" {
@@ -176,4 +185,77 @@ test "but both sides of a branch may ask the same question" {
 
   expect Tree.restore(shaped(nodes + [leaf(0), leaf(2), leaf(1), leaf(3)]).bytes()).node_count()
     == 7
+}
+
+test "the active leaves have to be as many as a review would leave, and each a leaf of its own" {
+  [first, second] = Forgery {}.tallies else panic("both leaves are active")
+  room_for_one = just_split().leaf_bytes
+  expect Tree.restore(Forgery { max_tally_bytes: room_for_one, tallies: [second] }.bytes())
+      .active_leaves()
+    == 1
+  expect_full_damaged(
+    each(
+      Forgery { max_tally_bytes: room_for_one },
+      Forgery { max_nodes: 4 },
+      Forgery { tallies: [first] },
+      Forgery { tallies: [first, first] },
+      Forgery { tallies: [first, ForgedTallies { leaf: 2 }] },
+      Forgery { weight: 0 },
+      Forgery { weight: 2 },
+    )
+  )
+}
+
+test "tallies that their leaf couldn't have are refused" {
+  var forgery = Forgery {}
+  real = copy forgery.tallies[0]
+  [low, high] = real.bins else panic("the leaf has two bins")
+  forgery.tallies[0] = each(
+    ForgedTallies { ..real, since: 201 },
+    ForgedTallies { ..real, since: 99 },
+    ForgedTallies { ..real, counts: [2, 2] },
+    ForgedTallies { ..real, skies: [[2, 0], [1, 0], [1, 0]] },
+    ForgedTallies { ..real, skies: [[5, 0], [-2, 0], [0, 1]] },
+    ForgedTallies { ..real, skies: [[2, 0], [1, 1]] },
+    ForgedTallies { ..real, skies: [[2, 0], [1, 0], [0, 1], [0, 0]] },
+    ForgedTallies { ..real, bins: [low] },
+    ForgedTallies { ..real, bins: [high, low] },
+    ForgedTallies { ..real, bins: [low, (1.0, 4.0, [1, 1])] },
+    ForgedTallies { ..real, bins: [low, (4.0, 2.0, [1, 1])] },
+    ForgedTallies { ..real, bins: [low, (2.0, F64.nan(), [1, 1])] },
+    ForgedTallies { ..real, bins: [(-F64.infinity(), 1.0, [2, 0]), high] },
+    ForgedTallies { ..real, bins: [(0.0, 0.0, [0, 0]), (2.0, 4.0, [3, 1])] },
+    ForgedTallies { ..real, bins: [(0.0, 1.0, [1, 0]), (2.0, 4.0, [2, 1])] },
+    ForgedTallies { ..real, bins: [(0.0, 4.0, [3, 1])] },
+    ForgedTallies { ..real, bins: [(-2.0, -2.0, [1, 0]), (0.0, 0.0, [1, 0]), (2.0, 2.0, [1, 1])] },
+    // These agree with themselves, but count more of a label than the leaf has, or more in all.
+    ForgedTallies {
+      leaf: 0,
+      counts: [0, 2],
+      bins: [(0.0, 0.0, [0, 2])],
+      skies: [[0, 2], [0, 0], [0, 0]],
+    },
+    ForgedTallies {
+      leaf: 0,
+      since: 150,
+      counts: [5, 0],
+      bins: [(0.0, 0.0, [5, 0])],
+      skies: [[5, 0], [0, 0], [0, 0]],
+    },
+  )
+
+  expect_full_damaged(forgery)
+}
+
+test "so are those with a value that would have gone to another leaf" {
+  expect Tree.restore(Forgery { nodes: [cut(0, 4.0, 1, 2), leaf(0), leaf(1)] }.bytes()).examples
+    == 204
+  expect_full_damaged(Forgery {
+    nodes: each(
+      [cut(0, 3.9, 1, 2), leaf(0), leaf(1)],
+      [cut(0, 0.0, 1, 2), leaf(1), leaf(0)],
+      [category(1, 0, 1, 2), leaf(0), leaf(1)],
+      [category(1, 0, 1, 2), leaf(1), leaf(0)],
+    ),
+  })
 }

@@ -21,6 +21,22 @@ pub data ForgedLeaf {
   lead: Int = 0,
 }
 
+// The defaults are empty tallies, with the fields and labels of a default Forgery.
+pub data ForgedTallies {
+  leaf: Int,
+  since: Int = 200,
+  counts: List<Int> = [0, 0],
+  bins: List<(F64, F64, List<Int>)> = [],  // The low, the high and the counts of each.
+  skies: List<List<Int>> = [[0, 0], [0, 0], [0, 0]],
+}
+
+fn ForgedTallies.bytes(self) -> List<u8> {
+  edges = @bins.flat_map(bin => copy [bits(bin.0), bits(bin.1)][..])
+  rows = @bins.flat_map(bin => bin.2) + @skies.flat_map(row => row)
+  tallies = words(@counts + [Int(@bins.size)] + edges + rows)
+  words([@leaf, @since, tallies.size]) + tallies
+}
+
 // The defaults are the tree that `just_split` gives, in forged.tests.
 pub data Forgery {
   format: Int = 1,
@@ -41,6 +57,16 @@ pub data Forgery {
   leaves: List<ForgedLeaf> = [
     ForgedLeaf { votes: [103, 1], tallied: 4, hash: 0 },
     ForgedLeaf { votes: [0, 100] },
+  ],
+  weight: Int = 1,
+  tallies: List<ForgedTallies> = [
+    ForgedTallies {
+      leaf: 0,
+      counts: [3, 1],
+      bins: [(0.0, 1.0, [2, 0]), (2.0, 4.0, [1, 1])],
+      skies: [[2, 0], [1, 0], [0, 1]],
+    },
+    ForgedTallies { leaf: 1 },
   ],
   after: List<Int> = [],
 }
@@ -66,7 +92,7 @@ pub fn Forgery.bytes(self) -> List<u8> {
     body += words([one.since]) + words(one.votes) + words([one.tallied, one.hash, one.lead])
   }
 
-  body += words(@after)
+  body += words([@weight]) + @tallies.flat_map(one => one.bytes()) + words(@after)
   resealed(concat(["HoefTree", words([@format, body.size + 28]), body, "...."]))
 }
 
