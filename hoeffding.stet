@@ -9,7 +9,7 @@ import ./src/envelope
 import ./src/evidence
 import ./src/histogram
 import ./src/leaf { Leaf }
-import ./src/memory { share_out }
+import ./src/memory { chosen_if_active, share_out }
 import ./src/prediction { prediction_from }
 import ./src/question { Seen }
 import ./src/region { check_paths }

@@ -48,7 +48,7 @@ pub fn share_out(edit leaves: [Leaf], capacity: Size, schema: Schema, bins: BinL
   // Memory is freed before more is taken, so that the budget holds in between too.
   claim before Leaf.suspend(_) { Leaf.activate never called }
 
-  chosen = most_promising(leaves, capacity, now)
+  chosen = most_promising(leaves.size, capacity, at => standing_of(leaves[at], now))
   for at in 0..leaves.size {
     if not chosen[at] { leaves[at].suspend() }
   }
@@ -56,6 +56,19 @@ pub fn share_out(edit leaves: [Leaf], capacity: Size, schema: Schema, bins: BinL
   for at in 0..leaves.size {
     if chosen[at] { leaves[at].activate(schema, bins, now) }
   }
+}
+
+// Which leaves a review would make active, if these were the ones that are active now.
+pub fn chosen_if_active(
+  leaves: [Leaf],
+  are_active: [Bool],
+  capacity: Size,
+  now: Size,
+) -> List<Bool> {
+  most_promising(leaves.size, capacity, at => Standing {
+    promise: leaves[at].promise(now),
+    is_active: are_active[at],
+  })
 }
 
 // All that a review knows about a leaf.
@@ -88,27 +101,26 @@ fn Standing.sort_key(self, at: Int) -> (F64, Bool, F64, Int) {
   (-weighted, not @is_active, -@promise, at)
 }
 
-fn most_promising(leaves: [Leaf], capacity: Size, now: Size) -> List<Bool> {
-  claim result.size == leaves.size
-  claim result.count(is_chosen => is_chosen) == min(capacity, leaves.size)
-  claim every kept in 0..leaves.size {
-    every dropped in 0..leaves.size {
+fn most_promising(count: Size, capacity: Size, standing: pure fn(Size) -> Standing) -> List<Bool> {
+  claim result.size == count
+  claim result.count(is_chosen => is_chosen) == min(capacity, count)
+  claim every kept in 0..count {
+    every dropped in 0..count {
       if result[kept] and not result[dropped] {
-        may_be_preferred(standing_of(leaves[kept], now), standing_of(leaves[dropped], now))
+        may_be_preferred(standing(kept), standing(dropped))
       }
     }
   }
 
-  if leaves.size <= capacity { return List.filled(leaves.size, true) }
+  if count <= capacity { return List.filled(count, true) }
 
-  var ranking = List.filled_by(leaves.size, at => standing_of(leaves[at], now).sort_key(at))
+  var ranking = List.filled_by(count, at => standing(at).sort_key(at))
   spec unsorted = ranking
   prove every entry in unsorted { not entry.0.is_nan() and not entry.2.is_nan() }
   ranking.sort()
   prove ranking.all_distinct(entry => entry.3)
   prove every entry in ranking {
-    0 <= entry.3 < leaves.size
-      and identical(entry, standing_of(leaves[entry.3], now).sort_key(entry.3))
+    0 <= entry.3 < count and identical(entry, standing(entry.3).sort_key(entry.3))
   }
 
   prove every entry in ranking { not entry.0.is_nan() and not entry.2.is_nan() }
@@ -116,13 +128,13 @@ fn most_promising(leaves: [Leaf], capacity: Size, now: Size) -> List<Bool> {
     every i in 0..j { ranking[i] <= ranking[j] }
   }
 
-  prove every at in 0..leaves.size {
+  prove every at in 0..count {
     any entry in ranking { entry.3 == at }
   } by {
     prove unsorted[at].3 == at
   }
 
-  var chosen = List.filled(leaves.size, false)
+  var chosen = List.filled(count, false)
   for rank in 0..capacity {
     invariant chosen.count(is_chosen => is_chosen) == rank
     invariant every place, entry in ranking { chosen[entry.3] == (place < rank) }

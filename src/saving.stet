@@ -51,17 +51,35 @@ fn Tree.save_tallies(self, edit out: Writer) {
   }
 }
 
-pub fn Tree.restore(save: [u8]) -> Tree fails BadSave {
-  Contents { tree, weight, kept } = Contents.read(save)
-  var restored = tree
-  for at, entry in kept {
-    one = entry else continue
-    tallies = Tallies.restore(SavedTallies.read(one.bytes, restored.schema, restored.options.bins))
-    restored.leaves[at].resume(tallies, one.since)
+// Restores either kind of save. With a budget, the result is as if `set_max_tally_bytes` had then
+// been called, but the tallies never take more than that budget.
+pub fn Tree.restore(save: [u8], max_tally_bytes: Size? = none) -> Tree
+    fails BadSave | BudgetTooSmall {
+  var contents = Contents.read(save)
+  var tree = take contents.tree, keeps = contents.kept.map(one => one is not none)
+  if max_tally_bytes is some(budget) {
+    if budget < tree.leaf_bytes { fail BudgetTooSmall { needed_bytes: tree.leaf_bytes } }
+    tree.options.max_tally_bytes = budget
+
+    // Tallies that the review would throw away are left in the save. That can only lower their
+    // leaves' rank, so the review still chooses the same ones.
+    keeps = chosen_if_active(tree.leaves, keeps, tree.capacity(budget), tree.examples)
   }
 
-  if weight is :light { restored.review(restored.options.max_tally_bytes) }
-  restored
+  for at, entry in contents.kept {
+    if keeps[at] and entry is some(one) {
+      saved = SavedTallies.read(one.bytes, tree.schema, tree.options.bins)
+      tree.leaves[at].resume(Tallies.restore(saved), one.since)
+    }
+  }
+
+  // One review does for a light save with a new budget too. The first of two would activate the
+  // most promising leaves, which leaves their order as it was.
+  if contents.weight is :light or max_tally_bytes is not none {
+    tree.review(tree.options.max_tally_bytes)
+  }
+
+  tree
 }
 
 // An active leaf's tallies, as the save has them.

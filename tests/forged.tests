@@ -1,6 +1,6 @@
 // Saves that pass the check for damage, but describe a tree that breaks its own rules.
 
-import hoeffding { Field, Options, Tree }
+import hoeffding { BudgetTooSmall, Field, Options, Tree }
 
 import ./forgery { ForgedLeaf, ForgedTallies, Forgery, category, cut, leaf }
 
@@ -27,7 +27,13 @@ fn just_split() -> Tree {
 
 fn Forgery.light(self) -> Forgery { Forgery { ..self, weight: 0, tallies: [] } }
 
-fn expect_full_damaged(forgery: Forgery) { expect Tree.restore(forgery.bytes()) fails :damaged }
+// It's damaged whatever budget is given, so even if the tallies at fault wouldn't have been kept.
+fn expect_full_damaged(forgery: Forgery) {
+  expect Tree.restore(forgery.bytes()) fails :damaged
+  for budget in [Size(0), just_split().leaf_bytes, 1 << 30] {
+    expect Tree.restore(forgery.bytes(), budget) fails :damaged
+  }
+}
 
 fn expect_damaged(forgery: Forgery) {
   expect_full_damaged(forgery)
@@ -258,4 +264,9 @@ test "so are those with a value that would have gone to another leaf" {
       [category(1, 0, 1, 2), leaf(1), leaf(0)],
     ),
   })
+}
+
+test "a budget that's given is a ceiling on what a save can ask for" {
+  vast = Forgery { bins: 1 << 40, max_tally_bytes: 1 << 56 }.light()
+  expect Tree.restore(vast.bytes(), 32 << 20) fails BudgetTooSmall { .. }
 }

@@ -1,6 +1,8 @@
 // Saving and restoring, as a user sees them.
 
-import hoeffding { BadSave, Field, Options, Prediction, Tree }
+import hoeffding { BadSave, BudgetTooSmall, Field, Options, Prediction, Tree }
+import random
+import sim
 
 import ./streams { printed_rules, sail_until, sailing }
 
@@ -145,4 +147,96 @@ test "a save that's cut short, added to or changed in any byte is refused" {
 
 test "other bytes aren't a saved tree" {
   expect Tree.restore(each("", "hello, this is not a tree")) fails :not_a_tree
+}
+
+// The right leaf of a tree has made 20 mistakes, and then the left one has made some.
+fn contested(room: Size, left_mistakes: Int) -> Tree {
+  var tree = Tree([Field.categorical("side", ["left", "right"]), Field.numeric("x")], ["a", "b"])
+  tree.set_max_tally_bytes(room * tree.leaf_bytes)
+  for _ in 0..100 {
+    _ = tree.learn([:category("left"), :number(0.0)], "a")
+    _ = tree.learn([:category("right"), :number(0.0)], "b")
+  }
+
+  for x in 1..=20 { _ = tree.learn([:category("right"), :number(F64(x))], "a") }
+  tree.set_max_tally_bytes(room * tree.leaf_bytes)
+  for x in 1..=left_mistakes { _ = tree.learn([:category("left"), :number(F64(x))], "b") }
+  tree
+}
+
+// Only if the right leaf is active can it split, and make five nodes.
+fn nodes_at_the_end(take tree: Tree) -> Size {
+  for _ in 0..100 {
+    _ = tree.learn([:category("right"), :number(0.0)], "b")
+    _ = tree.learn([:category("right"), :number(50.0)], "a")
+  }
+
+  tree.node_count()
+}
+
+test "restoring prompts no review, unless a budget is given" {
+  tree = contested(1, 41)
+  expect nodes_at_the_end(Tree.restore(tree.save())) == 5
+  expect nodes_at_the_end(Tree.restore(tree.save(), tree.leaf_bytes)) == 3
+}
+
+test "that review favors the leaves that were active in a full save, and none in a light one" {
+  tree = contested(1, 40)
+  expect nodes_at_the_end(Tree.restore(tree.save(), tree.leaf_bytes)) == 5
+  expect nodes_at_the_end(Tree.restore(tree.save_light(), tree.leaf_bytes)) == 3
+  expect nodes_at_the_end(Tree.restore(tree.save_light())) == 3
+}
+
+test "with a smaller budget, the less promising of two active leaves goes" {
+  (left_mistakes, nodes) = each((21, 3), (19, 5))
+  tree = contested(2, left_mistakes)
+  restored = Tree.restore(tree.save(), tree.leaf_bytes)
+  expect restored.active_leaves() == 1 and nodes_at_the_end(restored) == nodes
+}
+
+test "a budget with no room for one leaf is refused, and the refusal says how much is needed" {
+  tree = contested(2, 21)
+  expect Tree.restore(
+    either_save(tree, each(true, false)),
+    tree.leaf_bytes - 1,
+  ) fails BudgetTooSmall { needed_bytes: tree.leaf_bytes }
+}
+
+// It has many leaves, of which some have equal promise.
+fn noisy(seed: Int, room: Size, bins: Size) -> Tree {
+  var rng = random.new(seed)
+  var tree =
+    sailing(Options { check_every: 10, tie_limit: 100.0, bins, max_nodes: rng.between(20, 120) })
+  tree.set_max_tally_bytes(room * tree.leaf_bytes)
+  for _ in 0..rng.between(300, 900) {
+    sky = if rng.chance(0.5) { "clear" } else { "rain" }
+    _ = tree.learn([:number(F64(rng.below(40))), :category(sky)], tree.labels()[rng.below(2)])
+  }
+
+  tree
+}
+
+test "restoring with a budget is the same as restoring and then changing it" {
+  tree = noisy(each(0..20), each(1, 3, 10, 100), 4)
+  for save in [tree.save(), tree.save_light()] {
+    for room in [1, 2, 3, 5, 10, 20, 100] {
+      var changed = Tree.restore(save)
+      changed.set_max_tally_bytes(room * tree.leaf_bytes + 1)
+      expect Tree.restore(save, room * tree.leaf_bytes + 1).save() == changed.save()
+    }
+  }
+}
+
+test "restoring never asks for the memory of more tallies than the budget holds" {
+  tree = noisy(each(0..8), each(3, 100), 5000)
+  (save, room) = (either_save(tree, each(true, false)), each(1, 3))
+
+  // The nodes take much less than one leaf's tallies, and fit in the allowance for rounding.
+  asked = sim.bytes_allocated(() => _ = Tree.restore(save, room * tree.leaf_bytes))
+  expect asked <= room * tree.leaf_bytes
+}
+
+test "a full save adds no more than the active leaves are charged for" {
+  tree = noisy(each(0..8), each(1, 3, 100), each(2, 32))
+  expect tree.save().size - tree.save_light().size <= tree.active_leaves() * tree.leaf_bytes
 }
