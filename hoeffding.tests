@@ -457,7 +457,7 @@ fn Tree.learn_audited(edit self, edit plain: Audit, example: Example, values: [V
   splits
 }
 
-fn audit_stream(edit rng: random.Rng, options: Options, numbers: Numbers) {
+fn audit_stream(edit rng: random.Rng, options: Options, numbers: Numbers, is_saved: Bool = false) {
   noise = [0.0, 0.1, 0.5][rng.below(3)]
   var tree = grading(options), plain = Audit { bins: options.bins }
   var capacity = 100, last_review = 0
@@ -472,6 +472,23 @@ fn audit_stream(edit rng: random.Rng, options: Options, numbers: Numbers) {
     if rng.chance(0.002) {
       capacity = rng.between(1, 6)
       tree.set_max_tally_bytes(capacity * tree.leaf_bytes)
+      tree.expect_reviewed(edit plain, capacity)
+      last_review = now
+    }
+
+    // The plain tree hears nothing of a full save.
+    if is_saved and rng.chance(0.1) { tree = Tree.restore(tree.save()) }
+
+    if is_saved and rng.chance(0.004) {
+      capacity = rng.between(1, 6)
+      tree = Tree.restore(tree.save(), capacity * tree.leaf_bytes)
+      tree.expect_reviewed(edit plain, capacity)
+      last_review = now
+    }
+
+    if is_saved and rng.chance(0.002) {
+      tree = Tree.restore(tree.save_light())
+      for edit leaf in plain.leaves { leaf.is_active = false }
       tree.expect_reviewed(edit plain, capacity)
       last_review = now
     }
@@ -505,6 +522,19 @@ test "the same holds when the leaves have to merge their bins" {
   }
 
   audit_stream(edit rng, options, :measurements)
+}
+
+test "and when the tree is saved and restored along the way, in every manner" {
+  var rng = random.new(each(0..20))
+  options = Options {
+    doubt: [0.5, 0.05, 0.001][rng.below(3)],
+    tie_limit: [0.0, 0.2, 0.5][rng.below(3)],
+    check_every: rng.between(20, 80),
+    bins: [2, 3, 7, 32][rng.below(4)],
+    max_nodes: rng.between(3, 60),
+  }
+
+  audit_stream(edit rng, options, Numbers.all[rng.below(2)], is_saved: true)
 }
 
 // With no extra examples every question gains nothing. With one, the gains run from nothing to some
@@ -645,4 +675,68 @@ test "the rules agree with the predictions for any numbers, at the edges of ever
       expect met.size == 1 and tree.predict(day(wind, sky))?.label == met[0].prediction.label
     }
   }
+}
+
+// All that a tree holds besides its tallies and when they began.
+fn Tree.suspended(self) -> Tree {
+  var tree = copy self
+  for edit leaf in tree.leaves {
+    leaf.suspend()
+    leaf.activate(@schema, @options.bins, 0)
+    leaf.suspend()
+  }
+
+  tree
+}
+
+test "a tree that's restored after every call answers as one that never is, at every edge" (
+  drawn: List<Finite>,
+  seed: u32,
+) {
+  var rng = random.new(seed)
+  (huge, tiny) = (F64.max_value(), 0.0.nextafter(1.0))
+  winds = drawn.map(wind => F64(wind))
+    + [-huge, huge, huge.nextafter(0.0), -tiny, -0.0, 0.0, tiny, 1.0, 1.0.nextafter(2.0)]
+  var unsaved = sailing(Options {
+    doubt: [tiny, 0.5, 1.0.nextafter(0.0)][rng.below(3)],
+    tie_limit: [0.0, 1.0, huge][rng.below(3)],
+    check_every: [1, 2, 9, 1 << 56][rng.below(4)],
+    bins: [2, 3, 32][rng.below(3)],
+    max_nodes: [1, 8, 1 << 56][rng.below(3)],
+  })
+
+  var tree = copy unsaved
+  for _ in 0..60 {
+    values = day(winds[rng.below(winds.size)], if rng.chance(0.5) { "clear" } else { "rain" })
+    label = if rng.chance(0.5) { "sail" } else { "stay" }
+    expect Tree.restore(tree.save_light()).predict(values) == unsaved.predict(values)
+    expect tree.learn(values, label) == unsaved.learn(values, label)
+    if rng.chance(0.05) {
+      budget = [tree.leaf_bytes, 2 * tree.leaf_bytes, 1 << 56][rng.below(3)]
+      tree.set_max_tally_bytes(budget)
+      unsaved.set_max_tally_bytes(budget)
+    }
+
+    tree = Tree.restore(tree.save())
+    expect tree.activity() == unsaved.activity()
+  }
+
+  expect tree.suspended() == unsaved.suspended() and tree.save() == unsaved.save()
+  expect tree.rules() == unsaved.rules()
+}
+
+test "a restored tree reviews its leaves at the same example" {
+  var tree = sailing(Options { max_tally_bytes: sailing().leaf_bytes })
+  for _ in 0..100 {
+    _ = tree.learn(day(5.0, "clear"), "sail")
+    _ = tree.learn(day(5.0, "rain"), "stay")
+  }
+
+  for n in 0..1000 {
+    tree = Tree.restore(tree.save())
+    expect tree.activity() == [true, false]
+    _ = tree.learn(day(F64(n % 2), "rain"), if n % 2 == 0 { "sail" } else { "stay" })
+  }
+
+  expect tree.activity() == [false, true]
 }
