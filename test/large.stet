@@ -9,6 +9,13 @@ fn check(holds: Bool, what: Str) {
   if not holds { fail Broken { what } }
 }
 
+fn check_restores(tree: Tree) {
+  (full, light) = (tree.save(), tree.save_light())
+  check(Tree.restore(full).save() == full, "a full save restores")
+  check(Tree.restore(light).accuracy() == tree.accuracy(), "a light save restores")
+  check(full.size - light.size <= tree.active_leaves() * tree.leaf_bytes, "the size of a full save")
+}
+
 // Pure noise, with every check a tie, grows a tree as fast as anything can.
 fn noise_stays_in_budget() {
   options = Options { tie_limit: 1.0, check_every: 50, max_tally_bytes: 2 << 20 }
@@ -22,6 +29,8 @@ fn noise_stays_in_budget() {
     if n % 1000 == 0 {
       check(tree.active_leaves() * tree.leaf_bytes <= 2 << 20, "memory budget")
     }
+
+    if n % 100_000 == 0 { check_restores(tree) }
   }
 
   check(tree.node_count() == 9999, "node budget")
@@ -38,6 +47,8 @@ fn a_chain_has_rules() {
 
   check(tree.node_count() == 9999, "the chain fills the budget")
   check(tree.rules().size == 5000, "the chain has rules")
+  check_restores(tree)
+  check(Tree.restore(tree.save_light()).rules() == tree.rules(), "the restored chain has its rules")
 }
 
 fn main() {

@@ -65,6 +65,18 @@ fn measured_copy(original: Tree, field_count: Size) {
   if taken > tree.options.max_tally_bytes { fail Broken { what } }
 }
 
+// Restores a tree with a fifth of its budget. What it takes includes its nodes.
+fn measured_restore(original: Tree) -> Tree {
+  (save, budget) = (original.save(), Size(original.options.max_tally_bytes / 5))
+  before = memory_in_use()
+  tree = Tree.restore(save, budget)
+  taken = memory_in_use() - before
+  what = "restoring {save.size} bytes took {taken} bytes of a budget of {budget}"
+  Console.print(what)
+  if taken > budget + 256 * tree.node_count() { fail Broken { what } }
+  tree
+}
+
 fn main() {
   numbers = List.filled(8, Kind.numeric)
 
@@ -78,6 +90,8 @@ fn main() {
     measured_tree(List.filled(4, Kind.categorical(names(130))), 4, 32),
   ]
 
+  restored = measured_restore(trees[2])
   measured_copy(trees[0], numbers.size)
+  Console.print("a restored tree has {restored.active_leaves()} active leaves")
   Console.print("{trees.size} trees and a copy kept to their budgets")
 }
