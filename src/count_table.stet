@@ -25,7 +25,7 @@ pub fn CountTable.new(row_count: Size, label_count: Size) -> CountTable {
     every label in 0..label_count { result.count(row, label) == 0 }
   }
 
-  CountTable { row_count, label_count, cells: zeros(row_count * label_count) }
+  CountTable { row_count, label_count, cells: List.filled(row_count * label_count, Size(0)) }
 }
 
 pub fn CountTable.row(self, row: Size) -> [Size] {

@@ -102,6 +102,8 @@ pub fn Leaf.save(self, edit out: Writer) {
 
 // Returns a suspended leaf.
 pub fn Leaf.restore(edit input: Reader, label_count: Size, now: Size) -> Leaf fails BadSave {
+  claim if succeeds { not result.is_active() }
+
   votes_since = input.size(most: now)
   votes = input.counts(label_count, now - votes_since)
   tallied = input.size(most: votes.sum())

@@ -65,6 +65,8 @@ pub fn chosen_if_active(
   capacity: Size,
   now: Size,
 ) -> List<Bool> {
+  claim result.size == leaves.size and result.count(is_chosen => is_chosen) <= capacity
+
   most_promising(leaves.size, capacity, at => Standing {
     promise: leaves[at].promise(now),
     is_active: are_active[at],

@@ -20,20 +20,53 @@ pub type SavedHistogram {
   edges: Words,
   pub readonly rows: SavedTable,
 }
+  claim @rows.row_count <= @limit and @edges.size() == 2 * @rows.row_count
 
-pub fn SavedHistogram.low(self, bin: Size) -> F64 { F64.from_bits(@edges.at(2 * bin)) }
+pub fn SavedHistogram.low(self, bin: Size) -> F64 {
+  claim identical(result, @edge(2 * bin))
 
-pub fn SavedHistogram.high(self, bin: Size) -> F64 { F64.from_bits(@edges.at(2 * bin + 1)) }
+  F64.from_bits(@edges.at(2 * bin))
+}
+
+pub fn SavedHistogram.high(self, bin: Size) -> F64 {
+  claim identical(result, @edge(2 * bin + 1))
+
+  F64.from_bits(@edges.at(2 * bin + 1))
+}
+
+pub spec fn SavedHistogram.edge(self, at: Int) -> F64 {
+  opaque
+
+  F64.from_bits(@edges.value(at))
+}
+
+// Whether the first few bins are in rising order.
+pub spec fn SavedHistogram.rises(self, bins: Int) -> Bool {
+  every upper in 0..bins {
+    @edge(2 * upper) <= @edge(2 * upper + 1)
+      and every lower in 0..upper { @edge(2 * lower + 1) < @edge(2 * upper) }
+  }
+}
+
+// Samples that would give these counts. Each is at the bottom of its bin.
+pub spec fn SavedHistogram.samples(self) -> [Sample] {
+  @rows.entries().map(entry => Sample { number: @edge(2 * entry.row), label: entry.label })
+}
 
 // Refuses the bins unless they're in rising order, and have counted each label's total.
 pub fn SavedHistogram.read(edit input: Reader, limit: BinLimit, totals: [Size]) -> SavedHistogram
     fails BadSave {
   from input
 
+  claim if succeeds { result.limit == limit and result.rows.adds_up_to(totals) }
+  claim if succeeds { result.rises(result.rows.row_count) }
+
   size = input.size(most: limit)
   edges = input.words(2 * size)
   saved = SavedHistogram { limit, edges, rows: SavedTable.read(edit input, size, totals) }
   for bin in 0..size {
+    invariant saved.rises(bin)
+
     (low, high, samples) = (saved.low(bin), saved.high(bin), saved.rows.row_total(bin))
     check(bin == 0 or saved.high(bin - 1) < low)
 
@@ -45,12 +78,64 @@ pub fn SavedHistogram.read(edit input: Reader, limit: BinLimit, totals: [Size]) 
 }
 
 pub fn Histogram.restore(saved: SavedHistogram) -> Histogram {
+  proved require saved.rises(saved.rows.row_count)
+
+  claim result.limit == saved.limit and result.rows.label_count == saved.rows.label_count
+  claim identical(result.seen, saved.samples())
+
   var bins = no_bins(saved.limit)
   for row in 0..saved.rows.row_count {
+    invariant bins.size == row and bins.capacity() == saved.limit + 1
+    invariant saved.has_edges_of(bins.items())
+
     size = Size(saved.rows.row_total(row))
     bins.insert(row, Bin { low: saved.low(row), high: saved.high(row), size, row })
   }
 
   rows = CountTable.restore(saved.rows, saved.limit + 1)
-  Histogram { limit: saved.limit, free_row: bins.size, bins, rows }
+  proof saved.samples_are_counted(bins.items(), rows)
+  Histogram {
+    limit: saved.limit,
+    free_row: bins.size,
+    bins,
+    rows,
+    seen: proof_only(saved.samples()),
+  }
+}
+
+spec fn SavedHistogram.has_edges_of(self, bins: [Bin]) -> Bool {
+  every at, bin in bins {
+    bin.row == at and identical(bin.low, @edge(2 * at)) and identical(bin.high, @edge(2 * at + 1))
+  }
+}
+
+proof fn SavedHistogram.samples_are_counted(self, bins: [Bin], rows: CountTable) {
+  require bins.size == @rows.row_count <= rows.row_count and rows.label_count == @rows.label_count
+  require @rises(bins.size) and @has_edges_of(bins)
+  require every row in 0..bins.size {
+    every label in 0..rows.label_count { rows.count(row, label) == @rows.cell(row, label) }
+  }
+
+  claim counts_exactly(bins, rows, @samples())
+
+  @rows.entries_are_counted()
+  spec entries = @rows.entries()
+  spec samples = @samples()
+  prove every i, entry in entries {
+    entry.row < bins.size
+      and identical(samples[i].number, bins[entry.row].low)
+      and samples[i].label == entry.label
+  }
+
+  prove every gap in 0..=bins.size { is_clear(bins, gap, samples) }
+  prove every at, bin in bins {
+    every label in 0..rows.label_count {
+      count_between(samples, bin.low, bin.high, label)
+        == entries.count(entry => entry.row == at and entry.label == label)
+    }
+  } by {
+    prove every i, entry in entries {
+      (bin.low <= samples[i].number <= bin.high) == (entry.row == at)
+    }
+  }
 }

@@ -55,31 +55,64 @@ fn Tree.save_tallies(self, edit out: Writer) {
 // been called, but the tallies never take more than that budget.
 pub fn Tree.restore(save: [u8], max_tally_bytes: Size? = none) -> Tree
     fails BadSave | BudgetTooSmall {
-  var contents = Contents.read(save)
-  var tree = take contents.tree, keeps = contents.kept.map(one => one is not none)
+  claim if succeeds and max_tally_bytes is some(budget) {
+    result.options.max_tally_bytes == budget and Tree.review called
+  }
+
+  // As many leaves are active as the budget has room for, so long as any could split.
+  claim if succeeds {
+    result.active_leaves()
+      == if result.node_count() + 2 > result.options.max_nodes {
+        0
+      } else {
+        min(result.leaves.size, result.options.max_tally_bytes / result.leaf_bytes)
+      }
+  }
+
+  Contents { tree: suspended, weight, kept } = take Contents.read(save)
+  var tree = suspended, are_active = kept.map(one => one is not none)
   if max_tally_bytes is some(budget) {
     if budget < tree.leaf_bytes { fail BudgetTooSmall { needed_bytes: tree.leaf_bytes } }
     tree.options.max_tally_bytes = budget
 
     // Tallies that the review would throw away are left in the save. That can only lower their
     // leaves' rank, so the review still chooses the same ones.
-    keeps = chosen_if_active(tree.leaves, keeps, tree.capacity(budget), tree.examples)
+    are_active = chosen_if_active(tree.leaves, are_active, tree.capacity(budget), tree.examples)
   }
 
-  for at, entry in contents.kept {
-    if keeps[at] and entry is some(one) {
-      saved = SavedTallies.read(one.bytes, tree.schema, tree.options.bins)
-      tree.leaves[at].resume(Tallies.restore(saved), one.since)
-    }
-  }
+  resume(edit tree.leaves, kept, are_active, tree.schema, tree.options.bins)
 
   // One review does for a light save with a new budget too. The first of two would activate the
   // most promising leaves, which leaves their order as it was.
-  if contents.weight is :light or max_tally_bytes is not none {
-    tree.review(tree.options.max_tally_bytes)
+  if weight is :light or max_tally_bytes is not none { tree.review(tree.options.max_tally_bytes) }
+  tree
+}
+
+// Gives the chosen leaves their tallies back, if they had any.
+fn resume(edit leaves: [Leaf], kept: [Kept?], chosen: [Bool], schema: Schema, bins: BinLimit)
+    fails BadSave {
+  require leaves.size == kept.size == chosen.size
+  proved require leaves.all(leaf => not leaf.is_active())
+
+  claim leaves.count(leaf => leaf.is_active()) <= chosen.count(is_chosen => is_chosen)
+  claim if succeeds {
+    every at, leaf in leaves { leaf.is_active() == (chosen[at] and kept[at] is not none) }
   }
 
-  tree
+  claim every leaf in leaves { leaf.is_made_for(schema, bins) }
+  claim leaves.sum(leaf => leaf.tallied) == (old leaves).sum(leaf => leaf.tallied)
+
+  for at, entry in kept {
+    invariant every done, leaf in leaves {
+      leaf.is_active() == (done < at and chosen[done] and kept[done] is not none)
+    }
+
+    invariant leaves.count(leaf => leaf.is_active()) <= chosen[..at].count(is_chosen => is_chosen)
+
+    if chosen[at] and entry is some(one) {
+      leaves[at].resume(Tallies.restore(SavedTallies.read(one.bytes, schema, bins)), one.since)
+    }
+  }
 }
 
 // An active leaf's tallies, as the save has them.
@@ -93,6 +126,18 @@ data Contents {
 }
 
 fn Contents.read(save: [u8]) -> Contents fails BadSave {
+  claim if succeeds { result.tree.leaves.all(leaf => not leaf.is_active()) }
+  claim if succeeds {
+    (tree, kept) = (result.tree, result.kept)
+    kept.size == tree.leaves.size
+      and kept.count(one => one is not none)
+        == if result.weight is :full {
+          min(kept.size, tree.capacity(tree.options.max_tally_bytes))
+        } else {
+          0
+        }
+  }
+
   var input = Reader { rest: envelope.body_of(save) }
   tree = Tree.restore_suspended(edit input)
   weight = Weight.all.get(input.size()) else fail :damaged
@@ -100,7 +145,9 @@ fn Contents.read(save: [u8]) -> Contents fails BadSave {
   // A tree always has as many active leaves as its last review found room for.
   capacity = if weight is :full { tree.capacity(tree.options.max_tally_bytes) } else { 0 }
   var kept = List<Kept?>.filled(tree.leaves.size, none)
-  for _ in 0..min(capacity, kept.size) {
+  for done in 0..min(capacity, kept.size) {
+    invariant kept.size == tree.leaves.size and kept.count(one => one is not none) == done
+
     at = input.size(most: kept.size - 1)
     check(kept[at] is none)
     kept[at] = Kept { since: input.size(), bytes: input.sized() }
@@ -119,6 +166,8 @@ fn Contents.read(save: [u8]) -> Contents fails BadSave {
 
 // Reads all but the tallies.
 fn Tree.restore_suspended(edit input: Reader) -> Tree fails BadSave {
+  claim if succeeds { result.leaves.all(leaf => not leaf.is_active()) }
+
   declared = Schema.restore(edit input)
   options = Options.restore(edit input)
   leaf_bytes = tallies_bytes(declared, options.bins)

@@ -78,6 +78,10 @@ pub fn Shape.save(self, edit out: Writer) {
 }
 
 pub fn Shape.restore(edit input: Reader, max_nodes: Size) -> Shape fails BadSave {
+  claim if succeeds {
+    result.nodes.size <= max_nodes and result.nodes.size % 2 == 1
+  }
+
   size = input.size(most: max_nodes)
   check(size % 2 == 1)
 
