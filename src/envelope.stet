@@ -40,11 +40,17 @@ pub fn unsealed() -> List<u8> {
 }
 
 pub fn seal(edit save: List<u8>) {
+  require save.size >= body_at
+
+  claim is_intact(save)
+
   save.store_le64(size_at, u64(save.size + check_bytes))
   save.put_le32(crc.crc32(0, save))
 }
 
 pub fn body_of(save: [u8]) -> [u8] fails BadSave {
+  claim if succeeds { is_intact(save) }
+
   if not save.starts_with(mark) { fail :not_a_tree }
 
   end = save.size - check_bytes
@@ -55,4 +61,44 @@ pub fn body_of(save: [u8]) -> [u8] fails BadSave {
   if format > latest_format { fail :newer_format(format) }
   if format == 0 { fail :damaged }
   save[body_at..end]
+}
+
+// Whether a save has the size that it states, and passes its check.
+pub spec fn is_intact(save: [u8]) -> Bool {
+  save.size >= 28
+    and save.load_le64(16) == save.size
+    and save.load_le32(save.size - 4) == crc.crc32_of(0, save[..save.size - 4])
+}
+
+// Whether it's the save cut short, or with more after its end, or with one byte changed.
+pub spec fn is_spoiled(spoiled: [u8], save: [u8]) -> Bool {
+  if spoiled.size != save.size {
+    return spoiled.is_prefix_of(save) or save.is_prefix_of(spoiled)
+  }
+
+  any at in 0..save.size {
+    spoiled[at] != save[at] and spoiled == save.with_item_at(at, spoiled[at])
+  }
+}
+
+pub proof fn spoiling_shows(spoiled: [u8], save: [u8]) {
+  require is_intact(save) and is_spoiled(spoiled, save)
+
+  claim not is_intact(spoiled)
+
+  if spoiled.size == save.size {
+    spec end = save.size - 4
+    prove every at in 0..save.size {
+      if spoiled[at] != save[at] and spoiled == save.with_item_at(at, spoiled[at]) {
+        not is_intact(spoiled)
+      }
+    } by {
+      if at < end {
+        crc.crc32_shows_change(0, save[..end], at, spoiled[at])
+        prove spoiled[..end] == save[..end].with_item_at(at, spoiled[at])
+      } else {
+        prove spoiled[..end] == save[..end]
+      }
+    }
+  }
 }

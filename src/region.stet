@@ -69,6 +69,8 @@ pub fn check_paths(shape: Shape, schema: Schema, check_leaf: fn(Size, Region) fa
   var is_reached = List.filled(shape.nodes.size, false)
   var is_placed = List.filled(shape.leaf_count(), false)
   while steps.pop() is some(step) {
+    decreases 3 * is_reached.count(is_marked => not is_marked) + steps.size
+
     match step {
       :enter(node, field, open) => {
         mark_once(edit is_reached, node)

@@ -27,6 +27,8 @@ pub fn Tree.save(self) -> List<u8> { @save_as(:full) }
 pub fn Tree.save_light(self) -> List<u8> { @save_as(:light) }
 
 fn Tree.save_as(self, weight: Weight) -> List<u8> {
+  claim envelope.is_intact(result)
+
   var out = Writer { bytes: envelope.unsealed() }
   @schema.save(edit out)
   @options.save(edit out)
@@ -55,6 +57,8 @@ fn Tree.save_tallies(self, edit out: Writer) {
 // been called, but the tallies never take more than that budget.
 pub fn Tree.restore(save: [u8], max_tally_bytes: Size? = none) -> Tree
     fails BadSave | BudgetTooSmall {
+  claim terminates
+  claim if succeeds { envelope.is_intact(save) }
   claim if succeeds and max_tally_bytes is some(budget) {
     result.options.max_tally_bytes == budget and Tree.review called
   }
@@ -86,6 +90,20 @@ pub fn Tree.restore(save: [u8], max_tally_bytes: Size? = none) -> Tree
   // most promising leaves, which leaves their order as it was.
   if weight is :light or max_tally_bytes is not none { tree.review(tree.options.max_tally_bytes) }
   tree
+}
+
+// A save that's cut short, has anything after its end, or has any one byte changed is refused.
+pub proof fn a_spoiled_save_is_refused(tree: Tree, spoiled: [u8], budget: Size?) {
+  require envelope.is_spoiled(spoiled, tree.save())
+    or envelope.is_spoiled(spoiled, tree.save_light())
+
+  claim not (Tree.restore(spoiled, budget) returns _)
+
+  if envelope.is_spoiled(spoiled, tree.save()) {
+    envelope.spoiling_shows(spoiled, tree.save())
+  } else {
+    envelope.spoiling_shows(spoiled, tree.save_light())
+  }
 }
 
 // Gives the chosen leaves their tallies back, if they had any.
@@ -126,6 +144,7 @@ data Contents {
 }
 
 fn Contents.read(save: [u8]) -> Contents fails BadSave {
+  claim if succeeds { envelope.is_intact(save) }
   claim if succeeds { result.tree.leaves.all(leaf => not leaf.is_active()) }
   claim if succeeds {
     (tree, kept) = (result.tree, result.kept)
