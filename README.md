@@ -47,6 +47,8 @@ demo/main.stet is a longer example, with noisy labels. `stet build demo/main.ste
 | `node_count()`, `leaf_count()`, `active_leaves()` | Say how large the tree is, and how many leaves have tallies. |
 | `fields()`, `labels()` | Return what was declared, in order. A field's `kind` has its categories. |
 | `set_max_tally_bytes(bytes)` | Changes the memory budget at once. |
+| `save()`, `save_light()` | Return the tree as bytes, with its tallies or without. |
+| `Tree.restore(bytes, max_tally_bytes)` | Makes a tree from either kind of save. The budget can be left out. |
 
 An example has a value for each field, in the order that you declared them. A call fails with
 `BadExample` if a value is missing, of the wrong kind or not finite, or if a category or the label
@@ -80,6 +82,65 @@ if `tie_limit` is 0.
 
 bench/main.stet times a stream with ten fields. Ten million examples took 20 s on one core, in 22 MB.
 Each split ranks all the leaves, so a tree that's far beyond the default `max_nodes` learns more slowly.
+
+## Saving and resuming
+Each run of this program carries on from where the last one stopped. It's demo/resume.stet.
+
+```stet
+import io
+import you/hoeffding { Field, Tree }
+
+const fields: List<Field> = [Field.numeric("wind"), Field.categorical("sky", ["clear", "rain"])]
+const labels: List<Text> = ["sail", "stay"]
+
+data WrongTree {}
+
+fn load(file: Path) -> Tree {
+  save = io.read(file) catch io.Error { reason: :missing, .. } { return Tree(fields, labels) }
+  tree = Tree.restore(save)
+  if tree.fields() != fields or tree.labels() != labels { fail WrongTree {} }
+  tree
+}
+
+fn main() {
+  var tree = load("sailing.tree")
+  for n in tree.examples..tree.examples + 10_000 {
+    wind = F64(n % 41)
+    sky = if n % 3 == 0 { "rain" } else { "clear" }
+    label = if sky == "clear" and wind <= 25.0 { "sail" } else { "stay" }
+    _ = tree.learn([:number(wind), :category(sky)], label)
+  }
+
+  io.save("sailing.tree", tree.save())
+  Console.print("{tree.correct} of {tree.examples} predicted")
+}
+```
+
+**A full save** restores to a tree that can't be told from the original, now or later. **It holds some
+of the examples' actual numbers,** as the edges of its bins, so guard it as you would the examples.
+
+**A light save** leaves out the tallies, for programs that mostly predict. It restores as if every leaf
+had been suspended and a review held, so it has the same predictions, rules and accuracy. It can go on
+learning, but the evidence for a split starts from nothing. It isn't anonymous either: a cut can be an
+example's own number, and each leaf has a hash of one example's values, which can be worked back if
+there are few fields.
+
+A light save's size depends only on the nodes and the declarations. A full one adds at most
+`leaf_bytes` for each active leaf. The same calls give the same bytes on any machine, and later
+versions will go on reading them. src/saving.stet describes the format.
+
+**With a budget,** `restore` acts as if you'd then called `set_max_tally_bytes`, which prompts a review
+and may fail with `BudgetTooSmall`. The tallies never take more than that budget, even while it
+restores. Without one, the save's own budget applies, however large. So give one if you don't trust
+the bytes.
+
+| `restore` fails with `BadSave` | If |
+|-|-|
+| `:not_a_tree` | The bytes don't begin as a save does. |
+| `:newer_format(number)` | The save is intact, but in a format that this version doesn't know. |
+| `:damaged` | It's been cut short, added to or changed, or it describes a tree that breaks its own rules. |
+
+The check for damage is a CRC-32. It catches accidents, but doesn't show who wrote a save.
 
 ## What's proved
 These hold for every call that returns. That no call panics is only tested.
@@ -121,7 +182,23 @@ These hold for every call that returns. That no call panics is only tested.
   that were both active, or both suspended, the less promising is never preferred. Working out a
   leaf's promise is only tested.
 
+**Restored trees**
+- Whatever the bytes, `restore` comes to an end, and all of the above holds of any tree that it
+  returns. So that tree is within both budgets, and its leaves' examples add up to `examples`.
+  A save has no examples, so for those from before it, read "some examples that give just the saved
+  counts".
+- The tree has the memory budget that you gave, if you gave one, and has then been reviewed. It has as
+  many active leaves as its budget has room for, or none if it's full.
+- A save that's cut short, has anything after its end, or has any one byte changed is never restored.
+
 ## What's only tested
+- That a save restores at all, and to the tree that was saved: a full one changes no later answer, and a
+  light one predicts the same. Restored trees are compared with the plain tree, and with one that's never
+  saved.
+- That restoring with a budget is the same as restoring and then changing it, and keeps within the
+  budget all the way. Also the size of a save, and that today's saves still read.
+- Which reason a bad save is given, and that a forged one is refused if its branches or counts
+  contradict each other. Those checks run on every call.
 - That gains which are equal on paper come out within a billionth of a bit of each other.
 - That a leaf does split when it should, which bins are merged, what a leaf predicts and how promising
   it is. Each is compared with a plain tree that keeps all its examples, with from 2 to 50 bins.
