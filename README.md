@@ -143,7 +143,7 @@ the bytes.
 The check for damage is a CRC-32. It catches accidents, but doesn't show who wrote a save.
 
 ## What's proved
-These hold for every call that returns. That no call panics is only tested.
+These hold for every call that returns. That no call panics is only tested, except where it says so.
 
 **Splits**
 - A leaf splits only if its tallies hold two different labels, and its best question leads by more
@@ -183,10 +183,12 @@ These hold for every call that returns. That no call panics is only tested.
   leaf's promise is only tested.
 
 **Restored trees**
-- Whatever the bytes, `restore` comes to an end, and all of the above holds of any tree that it
-  returns. So that tree is within both budgets, and its leaves' examples add up to `examples`.
-  A save has no examples, so for those from before it, read "some examples that give just the saved
-  counts".
+- Whatever the bytes, `restore` comes to an end, and reading and checking them doesn't panic. The one
+  exception is an overflow that would take billions of both fields and labels. That it doesn't panic
+  afterward, as it builds the tallies and reviews the leaves, is only tested.
+- Any tree that it returns is within both budgets, its leaves' examples add up to `examples`, and all
+  of the above holds of its later calls. A save doesn't have the examples in its tallies, so for those,
+  read "some examples that give just the saved counts".
 - The tree has the memory budget that you gave, if you gave one, and has then been reviewed. It has as
   many active leaves as its budget has room for, or none if it's full.
 - A save that's cut short, has anything after its end, or has any one byte changed is never restored.

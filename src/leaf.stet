@@ -102,7 +102,10 @@ pub fn Leaf.save(self, edit out: Writer) {
 
 // Returns a suspended leaf.
 pub fn Leaf.restore(edit input: Reader, label_count: Size, now: Size) -> Leaf fails BadSave {
-  claim if succeeds { not result.is_active() }
+  claim never panics
+  claim if succeeds {
+    not result.is_active() and result.votes.size == label_count and result.votes.sum() <= now
+  }
 
   votes_since = input.size(most: now)
   votes = input.counts(label_count, now - votes_since)
@@ -114,6 +117,11 @@ pub fn Leaf.restore(edit input: Reader, label_count: Size, now: Size) -> Leaf fa
 
 // Whether it could have tallied examples with these labels, and no others, since that time.
 pub fn Leaf.could_have_tallied(self, counts: [Size], since: Size, now: Size) -> Bool {
+  require counts.size == @votes.size
+  proved require counts.sum() <= Size.largest() and @votes.sum() <= Size.largest()
+
+  claim never panics
+
   for label, count in counts {
     if count > @votes[label] { return false }
   }

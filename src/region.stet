@@ -17,8 +17,22 @@ pub type Region {
   // The categories that the path has asked about, by field.
   was_asked: List<List<Bool>>,
 }
+  claim @fields.size == @was_asked.size
+
+// Whether it has this field, and a flag for this many of its categories.
+pub spec fn Region.knows(self, field: Int, categories: Int) -> Bool {
+  0 <= field < @was_asked.size and categories <= @was_asked[field].size
+}
+
+spec fn Region.is_made_for(self, schema: Schema) -> Bool {
+  @fields.size == schema.fields.size and every at, field in schema.fields {
+    if field.kind is :categorical(names) { @knows(at, names.size) }
+  }
+}
 
 fn Region.new(schema: Schema) -> Region {
+  claim result.is_made_for(schema)
+
   var fields = List<Open>(), was_asked = List<List<Bool>>()
   for field in schema.fields {
     count = if field.kind is :categorical(names) { names.size } else { 0 }
@@ -61,6 +75,16 @@ fn Region.set_asked(edit self, question: Question, was_asked: Bool) {
 
 type Step = enter(node: Size, field: Size, open: Open) | leave(question: Question, open: Open)
 
+spec fn Step.is_within(self, region: Region, shape: Shape) -> Bool {
+  match self {
+    :enter(node, field, _) => node < shape.nodes.size and field < region.fields.size
+    :leave(question, _) => region.knows(
+      question.field,
+      if question.test is :equals(category) { category + 1 } else { 0 },
+    )
+  }
+}
+
 // Refuses the shape unless it leads to each node and each leaf's number just once, by questions
 // that divide their regions. Calls `check_leaf` with each leaf's number and region.
 pub fn check_paths(shape: Shape, schema: Schema, check_leaf: fn(Size, Region) fails BadSave)
@@ -69,6 +93,8 @@ pub fn check_paths(shape: Shape, schema: Schema, check_leaf: fn(Size, Region) fa
   var is_reached = List.filled(shape.nodes.size, false)
   var is_placed = List.filled(shape.leaf_count(), false)
   while steps.pop() is some(step) {
+    invariant region.is_made_for(schema) and steps.all(one => one.is_within(region, shape))
+    invariant is_reached.size == shape.nodes.size and is_placed.size == shape.leaf_count()
     decreases 3 * is_reached.count(is_marked => not is_marked) + steps.size
 
     match step {

@@ -58,6 +58,7 @@ pub fn SavedHistogram.read(edit input: Reader, limit: BinLimit, totals: [Size]) 
     fails BadSave {
   from input
 
+  claim never panics
   claim if succeeds { result.limit == limit and result.rows.adds_up_to(totals) }
   claim if succeeds { result.rises(result.rows.row_count) }
 

@@ -29,6 +29,7 @@ pub fn SavedTable.read(edit input: Reader, row_count: Size, totals: [Size]) -> S
     fails BadSave {
   from input
 
+  claim never panics
   claim if succeeds { result.row_count == row_count and result.adds_up_to(totals) }
 
   label_count = totals.size
@@ -38,7 +39,7 @@ pub fn SavedTable.read(edit input: Reader, row_count: Size, totals: [Size]) -> S
 
     var counted: i128 = 0
     for row in 0..row_count {
-      invariant counted == saved.total(label, row)
+      invariant counted == saved.total(label, row) and 0 <= counted <= row * 0xffff_ffff_ffff_ffff
 
       counted += saved.count(row, label)
     }
@@ -50,14 +51,26 @@ pub fn SavedTable.read(edit input: Reader, row_count: Size, totals: [Size]) -> S
 }
 
 fn SavedTable.count(self, row: Size, label: Size) -> u64 {
+  require row < @row_count and label < @label_count
+
+  claim never panics
   claim result == @cell(row, label)
 
   @cells.at(row * @label_count + label)
 }
 
 pub fn SavedTable.row_total(self, row: Size) -> i128 {
+  require row < @row_count
+
+  claim never panics
+
   var total: i128 = 0
-  for label in 0..@label_count { total += @count(row, label) }
+  for label in 0..@label_count {
+    invariant 0 <= total <= label * 0xffff_ffff_ffff_ffff
+
+    total += @count(row, label)
+  }
+
   total
 }
 

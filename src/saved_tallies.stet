@@ -45,7 +45,10 @@ pub fn SavedTallies.read(bytes: [u8], schema: Schema, bins: BinLimit) -> SavedTa
     fails BadSave {
   from bytes
 
-  claim if succeeds { result.is_made_for(schema, bins) }
+  claim never panics
+  claim if succeeds {
+    result.is_made_for(schema, bins) and result.counts.sum() <= Size.largest()
+  }
 
   var input = Reader { rest: bytes }, fields = List<SavedField>()
   counts = input.counts(schema.labels.size, Size.largest())
@@ -66,6 +69,12 @@ pub fn SavedTallies.read(bytes: [u8], schema: Schema, bins: BinLimit) -> SavedTa
 
 // Refuses tallies that count a value which couldn't have reached their leaf.
 pub fn SavedTallies.check_within(self, region: Region) fails BadSave {
+  proved require every field, saved in @fields {
+    region.knows(field, if saved is :categorical(rows) { rows.row_count } else { 0 })
+  }
+
+  claim never panics
+
   for field, saved in @fields {
     match saved {
       :numeric(histogram) => for bin in 0..histogram.rows.row_count {

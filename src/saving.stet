@@ -144,6 +144,8 @@ data Contents {
 }
 
 fn Contents.read(save: [u8]) -> Contents fails BadSave {
+  // Overflowing a leaf's charge would take billions of both fields and labels.
+  claim never panics except [tallies_bytes]
   claim if succeeds { envelope.is_intact(save) }
   claim if succeeds { result.tree.leaves.all(leaf => not leaf.is_active()) }
   claim if succeeds {
@@ -185,7 +187,14 @@ fn Contents.read(save: [u8]) -> Contents fails BadSave {
 
 // Reads all but the tallies.
 fn Tree.restore_suspended(edit input: Reader) -> Tree fails BadSave {
-  claim if succeeds { result.leaves.all(leaf => not leaf.is_active()) }
+  claim never panics except [tallies_bytes]
+  claim if succeeds {
+    result.leaves.all(
+      leaf => not leaf.is_active()
+        and leaf.votes.size == result.schema.labels.size
+        and leaf.votes.sum() <= result.examples
+    )
+  }
 
   declared = Schema.restore(edit input)
   options = Options.restore(edit input)
@@ -201,7 +210,14 @@ fn Tree.restore_suspended(edit input: Reader) -> Tree fails BadSave {
   check(examples < next_review <= examples + review_period(branches.nodes.size))
 
   var leaves = List<Leaf>()
-  for _ in 0..branches.leaf_count() {
+  for done in 0..branches.leaf_count() {
+    invariant leaves.size == done
+    invariant leaves.all(
+      leaf => not leaf.is_active()
+        and leaf.votes.size == declared.labels.size
+        and leaf.votes.sum() <= examples
+    )
+
     leaves.push(Leaf.restore(edit input, declared.labels.size, examples))
   }
 
@@ -222,7 +238,12 @@ fn Tree.restore_suspended(edit input: Reader) -> Tree fails BadSave {
 // Each example was tallied in one leaf, past or present, and is a vote in at most one. Every leaf
 // but the first was given some votes by its parent.
 fn counts_add_up(leaves: [Leaf], retired: Size, examples: Size) -> Bool {
-  retired + leaves.sum(leaf => i128(leaf.tallied)) == examples
+  proved require leaves.all(leaf => leaf.votes.sum() <= examples)
+
+  claim never panics
+  claim if result { examples == retired + leaves.sum(leaf => leaf.tallied) }
+
+  leaves.sum(leaf => i128(leaf.tallied)) == examples - retired
     and leaves.sum(leaf => i128(leaf.votes.sum())) <= examples
     and if leaves.size == 1 {
       retired == 0

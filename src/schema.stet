@@ -60,7 +60,7 @@ pub type Schema {
   label_positions: Map<Text, Size>,
   category_positions: List<Map<Text, Size>>,  // A numeric field's is empty.
 }
-  claim has_positions(@label_positions, @labels)
+  claim not @fields.is_empty() and has_positions(@label_positions, @labels)
   claim @category_positions.size == @fields.size and every at, field in @fields {
     if field.kind is :categorical(names) { has_positions(@category_positions[at], names) }
   }

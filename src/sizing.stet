@@ -44,7 +44,7 @@ const overhead_bytes = 128
 
 // The most memory that one leaf's tallies take, however many examples they count.
 pub fn tallies_bytes(schema: Schema, bins: BinLimit) -> i128 {
-  claim 4 * result >= 5 * planned_bytes(schema, bins)
+  claim result > 0 and 4 * result >= 5 * planned_bytes(schema, bins)
 
   row_bytes = i128(schema.labels.size) * count_bytes
   var bytes = overhead_bytes + row_bytes

@@ -58,8 +58,15 @@ pub fn Reader.number(edit self) -> F64 fails BadSave { F64.from_bits(@word()) }
 
 // Reads this many counts, which add up to no more than `most`.
 pub fn Reader.counts(edit self, size: Size, most: Size) -> List<Size> fails BadSave {
+  claim never panics
+  claim if succeeds { result.size == size and result.sum() <= most }
+
   var counts = List<Size>(), left = most
-  for _ in 0..size {
+  for done in 0..size {
+    invariant counts.size == done
+      and counts.sum() + left == most
+      and done + @rest.size <= old @rest.size
+
     count = @size(most: left)
     counts.push(count)
     left -= count
@@ -89,6 +96,9 @@ pub fn Reader.words(edit self, count: i128) -> Words fails BadSave {
 pub fn Words.size(self) -> Size { @bytes.size / word_bytes }
 
 pub fn Words.at(self, position: Int) -> u64 {
+  require 0 <= position < @size()
+
+  claim never panics
   claim result == @value(position)
 
   @bytes.load_le64(position * word_bytes)
