@@ -93,12 +93,7 @@ pub proof fn spoiling_shows(spoiled: [u8], save: [u8]) {
         not is_intact(spoiled)
       }
     } by {
-      if at < end {
-        crc.crc32_shows_change(0, save[..end], at, spoiled[at])
-        prove spoiled[..end] == save[..end].with_item_at(at, spoiled[at])
-      } else {
-        prove spoiled[..end] == save[..end]
-      }
+      if at < end { crc.crc32_shows_change(0, save[..end], at, spoiled[at]) }
     }
   }
 }

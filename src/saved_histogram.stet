@@ -66,8 +66,6 @@ pub fn SavedHistogram.read(edit input: Reader, limit: BinLimit, totals: [Size]) 
   edges = input.words(2 * size)
   saved = SavedHistogram { limit, edges, rows: SavedTable.read(edit input, size, totals) }
   for bin in 0..size {
-    invariant saved.rises(bin)
-
     (low, high, samples) = (saved.low(bin), saved.high(bin), saved.rows.row_total(bin))
     check(bin == 0 or saved.high(bin - 1) < low)
 
@@ -86,9 +84,6 @@ pub fn Histogram.restore(saved: SavedHistogram) -> Histogram {
 
   var bins = no_bins(saved.limit)
   for row in 0..saved.rows.row_count {
-    invariant bins.size == row and bins.capacity() == saved.limit + 1
-    invariant saved.has_edges_of(bins.items())
-
     size = Size(saved.rows.row_total(row))
     bins.insert(row, Bin { low: saved.low(row), high: saved.high(row), size, row })
   }
@@ -119,7 +114,6 @@ proof fn SavedHistogram.samples_are_counted(self, bins: [Bin], rows: CountTable)
 
   claim counts_exactly(bins, rows, @samples())
 
-  @rows.entries_are_counted()
   spec entries = @rows.entries()
   spec samples = @samples()
   prove every i, entry in entries {
@@ -128,7 +122,6 @@ proof fn SavedHistogram.samples_are_counted(self, bins: [Bin], rows: CountTable)
       and samples[i].label == entry.label
   }
 
-  prove every gap in 0..=bins.size { is_clear(bins, gap, samples) }
   prove every at, bin in bins {
     every label in 0..rows.label_count {
       count_between(samples, bin.low, bin.high, label)

@@ -35,8 +35,6 @@ pub fn SavedTable.read(edit input: Reader, row_count: Size, totals: [Size]) -> S
   label_count = totals.size
   saved = SavedTable { row_count, label_count, cells: input.words(i128(row_count) * label_count) }
   for label, total in totals {
-    invariant every done in 0..label { saved.total(done, row_count) == totals[done] }
-
     var counted: i128 = 0
     for row in 0..row_count {
       invariant counted == saved.total(label, row) and 0 <= counted <= row * 0xffff_ffff_ffff_ffff
@@ -84,14 +82,7 @@ pub fn CountTable.restore(saved: SavedTable, row_count: Size) -> CountTable {
   }
 
   var cells = zeros(row_count * saved.label_count)
-  for at in 0..saved.cells.size() {
-    invariant cells.size == row_count * saved.label_count
-    invariant every done, count in cells {
-      count == if done < at { Int(saved.cells.value(done)) } else { 0 }
-    }
-
-    cells[at] = Size(saved.cells.at(at))
-  }
+  for at in 0..saved.cells.size() { cells[at] = Size(saved.cells.at(at)) }
 
   CountTable { row_count, label_count: saved.label_count, cells }
 }

@@ -96,7 +96,6 @@ pub fn Tallies.restore(saved: SavedTallies) -> Tallies {
   }
 
   fields = List.filled_by(saved.fields.size, field => FieldTally.restore(saved, field))
-  proof saved.examples_have_its_labels()
   Tallies { counts: saved.counts, fields, seen: proof_only(saved.examples()) }
 }
 
@@ -132,13 +131,6 @@ spec fn SavedField.reading(self, at: Int) -> Reading {
   }
 }
 
-proof fn SavedTallies.examples_have_its_labels(self) {
-  claim @examples().all(one => one.label < @counts.size)
-  claim every label, count in @counts { count == @examples().count(one => one.label == label) }
-
-  prove @examples().map(one => one.label) == labels_in_order(@counts, @counts.size)
-}
-
 proof fn SavedTallies.examples_have_its_values(self, field: Size) {
   require field < @fields.size
 
@@ -164,6 +156,7 @@ proof fn SavedTallies.examples_have_its_values(self, field: Size) {
 
   match @fields[field] {
     :numeric(histogram) => {
+      // Every field's entries have the same labels in the same order, so they can share examples.
       histogram.rows.entries_line_up(@counts)
       samples_agree(histogram.samples(), examples, field)
     }

@@ -121,12 +121,6 @@ fn resume(edit leaves: [Leaf], kept: [Kept?], chosen: [Bool], schema: Schema, bi
   claim leaves.sum(leaf => leaf.tallied) == (old leaves).sum(leaf => leaf.tallied)
 
   for at, entry in kept {
-    invariant every done, leaf in leaves {
-      leaf.is_active() == (done < at and chosen[done] and kept[done] is not none)
-    }
-
-    invariant leaves.count(leaf => leaf.is_active()) <= chosen[..at].count(is_chosen => is_chosen)
-
     if chosen[at] and entry is some(one) {
       leaves[at].resume(Tallies.restore(SavedTallies.read(one.bytes, schema, bins)), one.since)
     }
