@@ -42,7 +42,8 @@ spec fn field_bytes(kind: Kind, labels: Int, bins: Int) -> Int {
 // An allowance for a record and the headers of its lists.
 const overhead_bytes = 128
 
-// The most memory that one leaf's tallies take, however many examples they count.
+// The most memory that one leaf's tallies take, however many examples they count. A save's active
+// leaves are checked against this, so if it changes, format 1 has to keep the old figure.
 pub fn tallies_bytes(schema: Schema, bins: BinLimit) -> i128 {
   claim result > 0 and 4 * result >= 5 * planned_bytes(schema, bins)
 
