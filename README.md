@@ -183,9 +183,9 @@ These hold for every call that returns. That no call panics is only tested, exce
   leaf's promise is only tested.
 
 **Restored trees**
-- Whatever the bytes, `restore` comes to an end, and reading and checking them doesn't panic. The one
-  exception is an overflow that would take billions of both fields and labels. That it doesn't panic
-  afterward, as it builds the tallies and reviews the leaves, is only tested.
+- Whatever the bytes, `restore` comes to an end, and reading and checking them doesn't panic. That leaves
+  out the sum for `leaf_bytes`, which would need billions of both fields and labels to overflow. That it
+  doesn't panic afterward, as it builds the tallies and reviews the leaves, is only tested.
 - Any tree that it returns is within both budgets, its leaves' examples add up to `examples`, and all
   of the above holds of its later calls. A save doesn't have the examples in its tallies, so for those,
   read "some examples that give just the saved counts".
