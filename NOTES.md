@@ -1,10 +1,12 @@
 # Notes
 
 ## Open questions about the spec
-- **Should restoring have a ceiling of its own, when no budget is given?** The budget is then the one
-  in the save. So a save that's forged to have a vast budget and a vast number of bins is a lawful
-  tree, and runs out of memory just as `Tree` would with those options. Giving `restore` a budget
-  prevents that, but also prompts a review.
+- **What should give way when an added category doesn't fit the memory budget?** It makes every leaf's
+  tallies larger. The ticket says that no evidence is lost and lists three refusals, but rule 6 outranks
+  it. So if the active leaves no longer all fit, the least promising are suspended, and lose their
+  evidence. If not even one would fit, the addition is refused with `BudgetTooSmall`, as declaring it
+  would have been. The other ways are to raise the budget unasked, or to refuse whenever a leaf would
+  be suspended, which for a tree that's short of memory is often.
 
 ## Rules that must always hold
 1. A leaf never splits while all its examples share a label.
@@ -24,6 +26,8 @@
     panic or a hang, and the tallies keep to the budget while it restores, too.
 12. A light save predicts just what the original did.
 13. The same calls give the same bytes on any machine, and every later version reads today's saves.
+14. Adding a category changes no prediction for an example that was accepted before.
+15. An addition that's refused changes nothing.
 
 ## Other rules that a user would notice
 - The first example can't be predicted, and counts as a miss in the accuracy.
@@ -47,6 +51,9 @@
 - `leaf_bytes` is the most that a leaf's tallies take, including the allocator's rounding, so a full
   budget may use less than it allows.
 - A memory budget that can't hold one leaf's tallies is refused.
+- Adding a category isn't a review, even if it suspends leaves. It suspends as few as it can, resumes
+  none, and leaves the next review when it was due.
+- An addition that's wrong in itself is refused as such, even if the budget is too small as well.
 - A printed rule puts a name in quotes, escaped as in JSON, if it has one of the rule's own words, as
   in `status is "not married"`. So it does if the name is empty, or has a quote, a control character
   or any spacing other than single spaces between words.
@@ -55,6 +62,8 @@
   damage, even to the format number: only a save that's intact is called newer.
 - A save that's bad is refused as such, even if the budget that's given is too small as well. The
   tallies that a smaller budget leaves out are still checked.
+- Restoring has no ceiling of its own. With no budget given, the save's applies, so one that's forged
+  to have a vast budget and vast bins runs out of memory, just as `Tree` would with those options.
 - A save is damaged if it has fewer active leaves than a review would have left it, or a question or a
   tally that the branches above it rule out.
 - A save of more than 2^55 examples is damaged. No stream is that long, and the counts need room to
