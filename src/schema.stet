@@ -54,6 +54,21 @@ BadExample is Shown {
   }
 }
 
+pub type BadCategory =
+  | unknown_field(field: Text)
+  | numeric_field(field: Text)
+  | repeated_category(field: Text, category: Text)
+
+BadCategory is Shown {
+  fn text(self) -> Text {
+    match self {
+      :unknown_field(field) => "{field} isn't a declared field"
+      :numeric_field(field) => "{field} is numeric, so it has no categories"
+      :repeated_category(field, category) => "{category} is already a category of {field}"
+    }
+  }
+}
+
 pub type Schema {
   pub readonly fields: List<Field>,
   pub readonly labels: List<Text>,
@@ -119,6 +134,25 @@ fn positions_of(names: [Text]) -> Map<Text, Size> fails BadSchema {
   }
 
   positions
+}
+
+// Returns the field's position, if this category can be added to it.
+pub fn Schema.check_addition(self, field: Str, category: Str) -> Size fails BadCategory {
+  at = @fields.find_where(one => one.name == field) else fail :unknown_field(field)
+  if @fields[at].kind is :numeric { fail :numeric_field(field) }
+  if @category_positions[at].has(category) { fail :repeated_category(field, category) }
+  at
+}
+
+// Puts the category last in its field, so that the others keep their positions.
+pub fn Schema.add_category(edit self, field: Size, category: Str) {
+  match edit @fields[field].kind {
+    :numeric => panic("the addition was checked")
+    :categorical(names) => {
+      @category_positions[field][category] = names.size
+      names.push(category)
+    }
+  }
 }
 
 pub fn Schema.read_label(self, label: Str) -> Size fails BadExample {

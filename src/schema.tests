@@ -34,3 +34,21 @@ test "a declaration can't be empty or repeat a name" {
   expect Schema([wind], ["a", "b", "a"]) fails :repeated_name("a")
   expect Schema([Field.categorical("sky", ["fog", "fog"])], ["a"]) fails :repeated_name("fog")
 }
+
+test "an added category is read as if it had been declared last" {
+  var schema = weather()
+  schema.add_category(schema.check_addition("sky", "fog"), "fog")
+  expect schema.read([:number(4.5), :category("fog")]) == [:number(4.5), :category(2)]
+  expect schema == Schema(
+    [Field.numeric("wind"), Field.categorical("sky", ["clear", "rain", "fog"])],
+    ["sail", "stay"],
+  )
+}
+
+test "only a categorical field can be given a category, and only one that it lacks" {
+  schema = weather()
+  expect schema.check_addition("Sky", "fog") fails :unknown_field("Sky")
+  expect schema.check_addition("wind", "fog") fails :numeric_field("wind")
+  expect schema.check_addition("sky", "rain") fails :repeated_category("sky", "rain")
+  expect schema.check_addition("sky", each("Rain", "rain ", "sky", "sail", "")) == 1
+}
