@@ -1,4 +1,4 @@
-// Rows of counts by label, in one list that's made at full size.
+// Rows of counts by label, in one list that has no spare room.
 
 part saved_table
 
@@ -46,6 +46,13 @@ pub fn CountTable.increment(edit self, at: Size, own: Size) {
   }
 
   @cells[at * @label_count + own] += 1
+}
+
+// Adds an empty row after the others.
+pub fn CountTable.add_row(edit self) {
+  @cells.reserve_exact(@label_count)  // Left to itself, the list would double, and pass its charge.
+  @cells.grow_by(@label_count, 0)
+  @row_count += 1
 }
 
 // Adds one row's counts to another's, and leaves it empty.

@@ -44,11 +44,12 @@ const overhead_bytes = 128
 
 // The most memory that one leaf's tallies take, however many examples they count. A save's active
 // leaves are checked against this, so if it changes, format 1 has to keep the old figure.
-pub fn tallies_bytes(schema: Schema, bins: BinLimit) -> i128 {
+// `more_categories` are counted as if they'd been added to the schema, in any of its fields.
+pub fn tallies_bytes(schema: Schema, bins: BinLimit, more_categories: Size = 0) -> i128 {
   claim result > 0 and 4 * result >= 5 * planned_bytes(schema, bins)
 
   row_bytes = i128(schema.labels.size) * count_bytes
-  var bytes = overhead_bytes + row_bytes
+  var bytes = overhead_bytes + row_bytes + i128(more_categories) * row_bytes
   for field in schema.fields {
     bytes += overhead_bytes + match field.kind {
       :numeric => histogram_bytes(bins, schema.labels.size)

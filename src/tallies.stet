@@ -93,3 +93,11 @@ fn FieldTally.add(edit self, reading: Reading, label: Size) {
     else => panic("an example is read by the schema that made these tallies")
   }
 }
+
+// Gives a field one more category, which none of these examples had.
+pub fn Tallies.add_category(edit self, field: Size) {
+  match edit @fields[field] {
+    :numeric(_) => panic("only a categorical field is given a category")
+    :categorical(rows) => rows.add_row()
+  }
+}

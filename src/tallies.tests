@@ -104,3 +104,29 @@ test "a copy stays within its charge as it fills, however full the tallies were"
   expect asked * 5 / 4 <= tallies_bytes(schema, bins)
   expect original.counts.sum() == copied_at and copied?.counts.sum() == examples.size
 }
+
+fn shops(count: Size, label_count: Size) -> Schema {
+  Schema([Field.numeric("x"), Field.categorical("shop", names(count))], names(label_count))
+}
+
+test "tallies that are given a category are those that had it from the start" {
+  var late = Tallies(shops(2, 3), 4), early = Tallies(shops(3, 3), 4)
+  for n in 0..60 {
+    if n == 30 { late.add_category(1) }
+    example: List<Reading> = [:number(F64(n)), :category(n % if n < 30 { 2 } else { 3 })]
+    late.add(example, n % 3)
+    early.add(example, n % 3)
+  }
+
+  expect late == early
+}
+
+test "a category asks for just its row, and is charged as if it had been declared" {
+  (count, label_count) = (each(1, 2, 300), each(1, 3, 40))
+  var tallies = Tallies(shops(count, label_count), 4)
+  for added in 1..=5 {
+    expect sim.bytes_allocated(() => tallies.add_category(1)) == 8 * label_count
+    expect tallies_bytes(shops(count, label_count), 4, more_categories: added)
+      == tallies_bytes(shops(count + added, label_count), 4)
+  }
+}
