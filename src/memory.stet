@@ -58,6 +58,23 @@ pub fn share_out(edit leaves: [Leaf], capacity: Size, schema: Schema, bins: BinL
   }
 }
 
+// Suspends the least promising active leaves, until at most `capacity` are left. Unlike a review,
+// it resumes none.
+pub fn cut_back(edit leaves: [Leaf], capacity: Size, now: Size) {
+  // With no promise, a suspended leaf ranks below every active one.
+  chosen = most_promising(leaves.size, capacity, at => {
+    if leaves[at].is_active() {
+      standing_of(leaves[at], now)
+    } else {
+      Standing { promise: 0.0, is_active: false }
+    }
+  })
+
+  for at in 0..leaves.size {
+    if not chosen[at] { leaves[at].suspend() }
+  }
+}
+
 // Which leaves a review would make active, if these were the ones that are active now.
 pub fn chosen_if_active(
   leaves: [Leaf],

@@ -46,3 +46,22 @@ test "a leaf has no promise while its examples are all alike" {
   leaves[0].tally([:number(2.0)], 0)
   expect active_after(edit leaves, 1) == [true, false]
 }
+
+fn active_after_cut(edit leaves: List<Leaf>, capacity: Size) -> List<Bool> {
+  cut_back(edit leaves, capacity, 1000)
+  leaves.map(leaf => leaf.is_active())
+}
+
+test "cutting back suspends the least promising active leaves, and resumes none" {
+  var leaves: List<Leaf> = [Leaf([400, 400], 0), Leaf([9, 0], 0), Leaf([9, 2], 0), Leaf([9, 1], 0)]
+  for edit leaf in leaves[1..] { leaf.activate(one_number(), 4, 0) }
+  leaves[2].tally([:number(1.0)], 0)
+  leaves[2].tally([:number(2.0)], 0)
+
+  // The first leaf has by far the most promise, and the second has none.
+  expect active_after_cut(edit leaves, 4) == [false, true, true, true]
+  expect active_after_cut(edit leaves, 3) == [false, true, true, true]
+  expect active_after_cut(edit leaves, 2) == [false, false, true, true]
+  expect active_after_cut(edit leaves, 1) == [false, false, true, false]
+  expect leaves[2].tallies?.counts == [2, 0]
+}
