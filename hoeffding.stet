@@ -9,7 +9,7 @@ import ./src/envelope
 import ./src/evidence
 import ./src/histogram
 import ./src/leaf { Leaf }
-import ./src/memory { chosen_if_active, share_out }
+import ./src/memory { chosen_if_active, cut_back, share_out }
 import ./src/prediction { prediction_from }
 import ./src/question { Seen }
 import ./src/region { check_paths }
@@ -25,6 +25,7 @@ pub type Field = schema.Field
 pub type Value = schema.Value
 pub type BadSchema = schema.BadSchema
 pub type BadExample = schema.BadExample
+pub type BadCategory = schema.BadCategory
 pub type BadSave = envelope.BadSave
 
 pub type Prediction = prediction.Prediction
@@ -74,7 +75,7 @@ pub type Tree {
   claim every pub method {
     identical(@options, Options { ..old @options, max_tally_bytes: @options.max_tally_bytes })
   }
-  claim every pub method { identical(@schema, old @schema) }
+  claim every pub method except [add_category] { identical(@schema, old @schema) }
   claim every pub method { Tree.split called or identical(@shape, old @shape) }
   claim @leaves.count(leaf => leaf.is_active()) <= @options.max_tally_bytes / @leaf_bytes
   claim @examples == @retired + @leaves.sum(leaf => leaf.tallied)
@@ -271,6 +272,21 @@ fn Tree.split(edit self, place: Place, split: Split) {
   @leaves[place.leaf] = Leaf(split.yes, since)
   @leaves.push(Leaf(split.no, since))
   @next_review = @examples  // The new leaves need tallies at once.
+}
+
+// Adds a category, last in its field, as if it had been declared there and no example had had it
+// yet. That raises `leaf_bytes`. If the active leaves then don't all fit the memory budget, the
+// least promising are suspended, and if not even one would fit, the category is refused.
+pub fn Tree.add_category(edit self, field: Str, category: Str) fails BadCategory | BudgetTooSmall {
+  at = @schema.check_addition(field, category)
+  needed_bytes = tallies_bytes(@schema, @options.bins, more_categories: 1)
+  if needed_bytes > @options.max_tally_bytes { fail BudgetTooSmall { needed_bytes } }
+
+  // Memory is freed before more is taken, so that the budget holds in between too.
+  cut_back(edit @leaves, @options.max_tally_bytes / Positive(needed_bytes), @examples)
+  for edit leaf in @leaves { leaf.add_category(at) }
+  @schema.add_category(at, category)
+  @leaf_bytes = Positive(needed_bytes)
 }
 
 // Changes the memory budget, and suspends or resumes leaves to suit it.

@@ -63,6 +63,10 @@ pub fn Leaf.activate(edit self, schema: Schema, bins: BinLimit, now: Size) {
   @tallies_since = now
 }
 
+pub fn Leaf.add_category(edit self, field: Size) {
+  if edit @tallies is some(tallies) { tallies.add_category(field) }
+}
+
 pub fn Leaf.tally(edit self, example: [Reading], label: Size) {
   claim @is_active() == (old self).is_active()
   claim if @is_active() {

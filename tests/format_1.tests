@@ -4,7 +4,7 @@
 import codec
 import hoeffding { Options, Tree }
 
-import ./streams { printed_rules, sail_until, sailing }
+import ./streams { printed_rules, sail_in_fog_until, sail_until, sailing }
 
 const full = """
   SG9lZlRyZWUBAAAAAAAAAIwEAAAAAAAAAgAAAAAAAAAEAAAAAAAAAHdpbmQAAAAAAAAAAAMAAAAAAAAAc2t5AgAAAAAAAAAF
@@ -70,6 +70,20 @@ test "and go on as the tree that they were made from" {
   sail_until(edit restored, 20_000)
   sail_until(edit unsaved, 20_000)
   expect restored.save() == unsaved.save()
+}
+
+test "and can be given a category, which leaves room for one leaf" {
+  var restored = Tree.restore(decoded(full)), unsaved = original()
+  restored.add_category("sky", "fog")
+  unsaved.add_category("sky", "fog")
+  expect restored.active_leaves() == 1
+  sail_in_fog_until(edit restored, 20_000)
+  sail_in_fog_until(edit unsaved, 20_000)
+  expect restored.save() == unsaved.save()
+
+  var predictor = Tree.restore(decoded(light))
+  predictor.add_category("sky", "fog")
+  expect printed_rules(predictor).last() == "if sky is not clear then stay (3,334 of 3,334)"
 }
 
 test "the same calls give the same bytes, on whatever machine this runs" {

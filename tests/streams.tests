@@ -1,4 +1,4 @@
-// The trees and streams that the tests of saving share.
+// The trees and streams that the tests of saving and of adding a category share.
 
 import hoeffding { Field, Options, Tree }
 
@@ -10,12 +10,29 @@ pub fn sailing(options: Options = Options {}) -> Tree {
   )
 }
 
+pub fn sailing_with_fog(options: Options = Options {}) -> Tree {
+  Tree(
+    [Field.numeric("wind"), Field.categorical("sky", ["clear", "rain", "fog"])],
+    ["sail", "stay"],
+    options,
+  )
+}
+
 // Teaches the days of the README's stream, from where the tree is up to this one.
 pub fn sail_until(edit tree: Tree, end: Size) {
   for n in tree.examples..end {
     (wind, sky) = (n % 41, if n % 3 == 0 { "rain" } else { "clear" })
     label = if sky == "clear" and wind <= 25 { "sail" } else { "stay" }
     _ = tree.learn([:number(F64(wind)), :category(sky)], label)
+  }
+}
+
+// The same, but one day in three has fog, which is for sailing if the wind is light.
+pub fn sail_in_fog_until(edit tree: Tree, end: Size) {
+  for n in tree.examples..end {
+    (wind, sky) = (n % 41, ["rain", "clear", "fog"][n % 3])
+    sails = (sky == "clear" and wind <= 25) or (sky == "fog" and wind <= 10)
+    _ = tree.learn([:number(F64(wind)), :category(sky)], if sails { "sail" } else { "stay" })
   }
 }
 

@@ -1,0 +1,147 @@
+// Adding a category, as a user sees it.
+
+import hoeffding { BadCategory, BudgetTooSmall, Field, Options, Prediction, Tree, Value }
+
+import ./streams { printed_rules, sail_in_fog_until, sail_until, sailing, sailing_with_fog }
+
+const foggy_day: List<Value> = [:number(5.0), :category("fog")]
+
+fn before_fog() -> Tree {
+  var tree = sailing()
+  sail_until(edit tree, 20_000)
+  tree
+}
+
+fn declared_from_the_start() -> Tree {
+  var tree = sailing_with_fog()
+  sail_until(edit tree, 20_000)
+  sail_in_fog_until(edit tree, 40_000)
+  tree
+}
+
+test "a new category answers no to the questions that the tree already asks" {
+  var tree = before_fog()
+  rules = printed_rules(tree)
+  expect tree.predict(foggy_day) fails :unknown_category("sky", "fog")
+
+  tree.add_category("sky", "fog")
+  expect tree.fields()[1] == Field.categorical("sky", ["clear", "rain", "fog"])
+  expect tree.correct == 18_492 and tree.examples == 20_000
+  expect tree.node_count() == 5 and tree.active_leaves() == 3
+  expect tree.predict(foggy_day) == Prediction { label: "stay", votes: 3510, examples: 3510 }
+  expect tree.predict([:number(5.0), :category("clear")])
+    == Prediction { label: "sail", votes: 7020, examples: 7020 }
+  expect printed_rules(tree)
+    == [rules[0], "if wind <= 25.5 and sky is not clear then stay (3,510 of 3,510)", rules[2]]
+}
+
+test "the tree goes on as if it had been declared from the start" {
+  var tree = before_fog()
+  tree.add_category("sky", "fog")
+  sail_in_fog_until(edit tree, 40_000)
+  expect tree.correct == 38_374 and tree.node_count() == 9 and tree.rules().size == 5
+  expect printed_rules(tree)[2] == "if sky is fog and wind <= 10.5 then sail (1,756 of 1,756)"
+  expect tree.save() == declared_from_the_start().save()
+}
+
+test "a leaf's evidence for a split carries on from where it was" {
+  var tree = Tree([Field.categorical("shop", ["north"])], ["a", "b"])
+  for _ in 0..100 { _ = tree.learn([:category("north")], "a") }
+  tree.add_category("shop", "east")
+  for _ in 0..99 { _ = tree.learn([:category("east")], "b") }
+  expect tree.node_count() == 1
+
+  _ = tree.learn([:category("east")], "b")
+  expect tree.node_count() == 3
+  expect printed_rules(tree)
+    == ["if shop is north then a (100 of 100)", "if shop is east then b (100 of 100)"]
+
+  tree.add_category("shop", "west")
+  expect tree.predict([:category("west")]) == Prediction { label: "b", votes: 100, examples: 100 }
+  expect printed_rules(tree)[1] == "if shop is not north then b (100 of 100)"
+}
+
+test "shops can open one after another" {
+  var tree = Tree([Field.categorical("shop", ["s0"])], ["a", "b"])
+  for n in 0..60_000 {
+    newest = n / 2000
+    if n > 0 and n % 2000 == 0 { tree.add_category("shop", "s{newest}") }
+    shop = n % (newest + 1)
+    _ = tree.learn([:category("s{shop}")], if shop % 3 == 2 { "b" } else { "a" })
+  }
+
+  expect tree.correct == 59_861 and tree.node_count() == 21
+  expect tree.predict([:category("s29")]) == Prediction { label: "b", votes: 67, examples: 67 }
+}
+
+test "a refused addition changes nothing, and names are compared exactly" {
+  var tree = before_fog()
+  tree.add_category("sky", "fog")
+  save = tree.save()
+  expect tree.add_category("tide", "fog") fails :unknown_field("tide")
+  expect tree.add_category("wind", "fog") fails :numeric_field("wind")
+  expect tree.add_category("sky", "fog") fails :repeated_category("sky", "fog")
+  expect tree.add_category("sky", "rain") fails :repeated_category("sky", "rain")
+  expect tree.save() == save
+
+  for name in ["Fog", "wind", ""] { tree.add_category("sky", name) }
+  expect tree.fields()[1] == Field.categorical("sky", ["clear", "rain", "fog", "Fog", "wind", ""])
+}
+
+test "each refusal's message gives the name at fault" {
+  expect "{BadCategory.unknown_field("tide")}" == "tide isn't a declared field"
+  expect "{BadCategory.numeric_field("wind")}" == "wind is numeric, so it has no categories"
+  expect "{BadCategory.repeated_category("sky", "fog")}" == "fog is already a category of sky"
+}
+
+test "a copy doesn't get the category" {
+  var tree = before_fog()
+  copied = copy tree
+  tree.add_category("sky", "fog")
+  expect copied.predict(foggy_day) fails :unknown_category("sky", "fog")
+}
+
+test "a restored tree can be given one, and both kinds of save know of it" {
+  var full = Tree.restore(before_fog().save()), light = Tree.restore(before_fog().save_light())
+  full.add_category("sky", "fog")
+  full = Tree.restore(full.save())
+  sail_in_fog_until(edit full, 40_000)
+  expect full.save() == declared_from_the_start().save()
+
+  light.add_category("sky", "fog")
+  expect Tree.restore(light.save_light()).predict(foggy_day)
+    == Prediction { label: "stay", votes: 3510, examples: 3510 }
+}
+
+test "a category can be added before any example" {
+  var tree = sailing()
+  tree.add_category("sky", "fog")
+  expect tree.predict(foggy_day) is none and tree.rules().is_empty()
+  expect tree.save() == sailing_with_fog().save()
+}
+
+// A tree with one node has no tallies, but it's held to the same budget as any other.
+test "it's refused just when declaring it would be, for want of room for one leaf" {
+  (needed_bytes, max_nodes) = (sailing_with_fog().leaf_bytes, each(1, 100))
+  var tree = sailing(Options { max_nodes, max_tally_bytes: needed_bytes - 1 })
+  sail_until(edit tree, 5000)
+  before = tree
+  expect tree.add_category("sky", "fog") fails BudgetTooSmall { needed_bytes }
+  expect tree.add_category("sky", "rain") fails :repeated_category("sky", "rain")
+  expect tree.save() == before.save() and tree.leaf_bytes == before.leaf_bytes
+
+  tree.set_max_tally_bytes(needed_bytes)
+  tree.add_category("sky", "fog")
+  expect tree.leaf_bytes == needed_bytes and tree.active_leaves() == before.active_leaves()
+}
+
+test "a leaf is suspended only if the larger tallies don't all fit the budget" {
+  (short_by, active) = each((0, 3), (1, 2))
+  var tree = before_fog()
+  tree.set_max_tally_bytes(3 * sailing_with_fog().leaf_bytes - short_by)
+  expect tree.active_leaves() == 3
+
+  tree.add_category("sky", "fog")
+  expect tree.active_leaves() == active and tree.correct == 18_492
+  expect Tree.restore(tree.save()).save() == tree.save()
+}
