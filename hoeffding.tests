@@ -389,9 +389,9 @@ test "a memory budget with no room for one leaf is refused" {
 const colors: List<Text> = ["red", "green", "blue"]
 const grades: List<Text> = ["a", "b", "c"]
 
-fn grading(options: Options) -> Tree {
+fn grading(options: Options, color_count: Size = 3) -> Tree {
   Tree(
-    [Field.numeric("x"), Field.numeric("y"), Field.categorical("color", colors)],
+    [Field.numeric("x"), Field.numeric("y"), Field.categorical("color", colors[..color_count])],
     grades,
     options,
   )
@@ -400,13 +400,18 @@ fn grading(options: Options) -> Tree {
 // A stream's numbers are one of a few steps, or measurements that outnumber a leaf's bins.
 type Numbers = steps | measurements
 
-fn draw_example(edit rng: random.Rng, numbers: Numbers, noise: F64) -> (Example, List<Value>) {
+fn draw_example(
+  edit rng: random.Rng,
+  numbers: Numbers,
+  noise: F64,
+  color_count: Size,
+) -> (Example, List<Value>) {
   (x, y) = match numbers {
     :steps => (F64(rng.below(5) - 2), F64(rng.below(4)) / 10.0)
     :measurements => (rng.normal(), F64(rng.below(80)) / 200.0)  // The second has repeats.
   }
 
-  color = rng.below(3)
+  color = rng.below(color_count)
   truth = if x < 0.0 { 0 } else if color == 1 { 1 } else if y > 0.15 { 2 } else { 0 }
   label = if rng.chance(noise) { rng.below(3) } else { truth }
   (
@@ -457,13 +462,20 @@ fn Tree.learn_audited(edit self, edit plain: Audit, example: Example, values: [V
   splits
 }
 
-fn audit_stream(edit rng: random.Rng, options: Options, numbers: Numbers, is_saved: Bool = false) {
+// The colors that the tree doesn't start with are added along the way.
+fn audit_stream(
+  edit rng: random.Rng,
+  options: Options,
+  numbers: Numbers,
+  is_saved: Bool = false,
+  first_colors: Size = 3,
+) {
   noise = [0.0, 0.1, 0.5][rng.below(3)]
-  var tree = grading(options), plain = Audit { bins: options.bins }
-  var capacity = 100, last_review = 0
+  var tree = grading(options, first_colors), plain = Audit { bins: options.bins }
+  var capacity = 100, last_review = 0, color_count = first_colors
   tree.expect_reviewed(edit plain, capacity)
   for now in 1..=1500 {
-    (example, values) = draw_example(edit rng, numbers, noise)
+    (example, values) = draw_example(edit rng, numbers, noise, color_count)
     if tree.learn_audited(edit plain, example, values) or now == last_review + 1000 {
       tree.expect_reviewed(edit plain, capacity)
       last_review = now
@@ -474,6 +486,18 @@ fn audit_stream(edit rng: random.Rng, options: Options, numbers: Numbers, is_sav
       tree.set_max_tally_bytes(capacity * tree.leaf_bytes)
       tree.expect_reviewed(edit plain, capacity)
       last_review = now
+    }
+
+    if color_count < colors.size and rng.chance(0.003) {
+      room = tree.options.max_tally_bytes
+        / grading(Options { bins: options.bins }, color_count + 1).leaf_bytes
+      if room == 0 {
+        expect tree.add_category("color", colors[color_count]) fails BudgetTooSmall { .. }
+      } else {
+        tree.add_category("color", colors[color_count])
+        (capacity, color_count) = (room, color_count + 1)
+        plain.make_room(tree.activity(), capacity)
+      }
     }
 
     // The plain tree hears nothing of a full save.
@@ -535,6 +559,19 @@ test "and when the tree is saved and restored along the way, in every manner" {
   }
 
   audit_stream(edit rng, options, Numbers.all[rng.below(2)], is_saved: true)
+}
+
+test "and when categories are added along the way, with memory to spare or not" {
+  var rng = random.new(each(0..40))
+  options = Options {
+    doubt: [0.5, 0.05][rng.below(2)],
+    tie_limit: [0.2, 0.5][rng.below(2)],
+    check_every: rng.between(10, 60),
+    bins: [2, 3, 7, 32][rng.below(4)],
+    max_nodes: rng.between(3, 100),
+  }
+
+  audit_stream(edit rng, options, Numbers.all[rng.below(2)], rng.chance(0.5), first_colors: 1)
 }
 
 // With no extra examples every question gains nothing. With one, the gains run from nothing to some
@@ -739,4 +776,56 @@ test "a restored tree reviews its leaves at the same example" {
   }
 
   expect tree.activity() == [false, true]
+}
+
+test "adding a category prompts no review, and doesn't put one off" {
+  var tree = sailing(Options { max_tally_bytes: sailing().leaf_bytes + 100 })
+  for _ in 0..100 {
+    _ = tree.learn(day(5.0, "clear"), "sail")
+    _ = tree.learn(day(5.0, "rain"), "stay")
+  }
+
+  for n in 0..1000 {
+    if n % 333 == 0 { tree.add_category("sky", "{n}") }
+    expect tree.activity() == [true, false]
+    _ = tree.learn(day(F64(n % 2), "rain"), if n % 2 == 0 { "sail" } else { "stay" })
+  }
+
+  expect tree.activity() == [false, true]
+}
+
+test "categories that are added to any field, under any names, might as well have been declared" (
+  drawn: List<Text>,
+  seed: u32,
+) {
+  var rng = random.new(seed)
+  names = Set.of(["first", "top", "", "a", "not"] + drawn.first_items(8)).keys()
+  options = Options { check_every: rng.between(1, 9), tie_limit: 100.0, bins: 3 }
+  var late = two_sided(names[..1], options), early = two_sided(names, options), known = [1, 1]
+  var accepted = List<List<Value>>()
+  for (side, field) in names[1..].flat_map(_ => [(0, "top"), (1, "side")]) {
+    for _ in 0..rng.below(12) {
+      (top, other) = (names[rng.below(known[0])], names[rng.below(known[1])])
+      values: List<Value> = [:category(top), :number(F64(rng.below(5))), :category(other)]
+      label = grades[rng.below(3)]
+      expect late.learn(values, label) == early.learn(values, label)
+      accepted.push(values)
+    }
+
+    before = late
+    late.add_category(field, names[known[side]])
+    known[side] += 1
+    expect accepted.all(values => late.predict(values) == before.predict(values))
+  }
+
+  expect late.save() == early.save() and late.rules() == early.rules()
+}
+
+fn two_sided(names: [Text], options: Options) -> Tree {
+  fields: List<Field> = [
+    Field.categorical("top", names),
+    Field.numeric("x"),
+    Field.categorical("side", names),
+  ]
+  Tree(fields, grades, options)
 }

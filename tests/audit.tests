@@ -183,3 +183,22 @@ pub fn Audit.review(edit self, active: [Bool], capacity: Int) {
     leaf.is_active = is_active
   }
 }
+
+// The plain tree has had every category from the start. All that an addition may do to it is to
+// suspend its least promising active leaves, and only those that there's no room for.
+pub fn Audit.make_room(edit self, active: [Bool], capacity: Int) {
+  expect active.count(is_active => is_active) == min(capacity, @leaves.count(one => one.is_active))
+  for kept, leaf in @leaves {
+    if not active[kept] { continue }
+    expect leaf.is_active
+    for dropped, other in @leaves {
+      if other.is_active and not active[dropped] {
+        expect leaf.promise(@now) >= other.promise(@now)
+      }
+    }
+  }
+
+  for at, is_active in active {
+    if not is_active { (@leaves[at].is_active, @leaves[at].tallied) = (false, []) }
+  }
+}
