@@ -51,7 +51,27 @@ fn a_chain_has_rules() {
   check(Tree.restore(tree.save_light()).rules() == tree.rules(), "the restored chain has its rules")
 }
 
+// Thousands of leaves share the default budget, until the shops leave room for only a few.
+fn shops_keep_opening() {
+  fields: List<Field> = [Field.numeric("x"), Field.categorical("shop", ["0"])]
+  var tree = Tree(fields, ["a", "b"], Options { tie_limit: 1.0, check_every: 50 })
+  var rng = random.new(1)
+  while tree.leaf_count() < 4000 {
+    _ = tree.learn([:number(rng.float()), :category("0")], if rng.chance(0.5) { "a" } else { "b" })
+  }
+
+  rules = tree.rules()
+  for shop in 1..=5000 {
+    tree.add_category("shop", "{shop}")
+    check(tree.active_leaves() == min(4000, (32 << 20) / tree.leaf_bytes), "as many leaves as fit")
+  }
+
+  check(tree.active_leaves() < 400 and tree.rules() == rules, "the shops change no rule")
+  check_restores(tree)
+}
+
 fn main() {
   noise_stays_in_budget()
   a_chain_has_rules()
+  shops_keep_opening()
 }
