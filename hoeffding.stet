@@ -278,14 +278,73 @@ fn Tree.split(edit self, place: Place, split: Split) {
 // yet. That raises `leaf_bytes`. If the active leaves then don't all fit the memory budget, the
 // least promising are suspended, and if not even one would fit, the category is refused.
 pub fn Tree.add_category(edit self, field: Str, category: Str) fails BadCategory | BudgetTooSmall {
+  spec larger = tallies_bytes(old @schema, (old @options).bins, more_categories: 1)
+
+  claim (fails BadCategory) == not (old @schema).can_add(field, category)
+  claim succeeds == ((old @schema).can_add(field, category) and larger <= @options.max_tally_bytes)
+  claim if succeeds { @leaf_bytes == larger }
+  claim if fails { identical(self, old self) }
+  claim if succeeds {
+    any at, one in @fields() {
+      @schema.has_one_more(old @schema, at)
+        and one.name == field
+        and one.kind is :categorical(names)
+        and names.last() == category
+    }
+  }
+
+  // No example that was accepted before is refused now, or gets another prediction.
+  claim every values: List<Value> {
+    if (old self).predict(values) returns before {
+      @predict(values) returns after and after == before
+    }
+  }
+
+  // Nothing that was learned is lost, except for the tallies that there's no longer room for.
+  claim @examples == old @examples and @correct == old @correct and @leaves.size == old @leaves.size
+  claim every at, leaf in @leaves {
+    was = (old @leaves)[at]
+    leaf.votes == was.votes
+      and leaf.tallied == was.tallied
+      and (not leaf.is_active() or (was.is_active() and identical(leaf.seen(), was.seen())))
+  }
+
+  // As many leaves stay active as there's room for, and they're the most promising.
+  claim @active_leaves() == min((old self).active_leaves(), @options.max_tally_bytes / @leaf_bytes)
+  claim every kept, active in @leaves {
+    every dropped, was in old @leaves {
+      if active.is_active() and was.is_active() and not @leaves[dropped].is_active() {
+        was.promise(@examples) <= (old @leaves)[kept].promise(@examples)
+      }
+    }
+  }
+
+  claim Tree.split never called and Tree.review never called
+  claim @next_review == old @next_review and identical(@options, old @options)
+
+  // Memory is freed before more is taken, so that the budget holds in between too.
+  claim before cut_back(_, _, _) { Leaf.add_category never called }
+
   at = @schema.check_addition(field, category)
   needed_bytes = tallies_bytes(@schema, @options.bins, more_categories: 1)
   if needed_bytes > @options.max_tally_bytes { fail BudgetTooSmall { needed_bytes } }
 
-  // Memory is freed before more is taken, so that the budget holds in between too.
   cut_back(edit @leaves, @options.max_tally_bytes / Positive(needed_bytes), @examples)
-  for edit leaf in @leaves { leaf.add_category(at) }
   @schema.add_category(at, category)
+  spec kept = @leaves
+  for position in 0..@leaves.size {
+    invariant @leaves.size == kept.size and every other, leaf in @leaves {
+      was = kept[other]
+      if other < position {
+        leaf.is_made_for(@schema, @options.bins) and leaf.has_learned_as(was)
+      } else {
+        identical(leaf, was)
+      }
+    }
+
+    @leaves[position].add_category(at)
+  }
+
   @leaf_bytes = Positive(needed_bytes)
 }
 

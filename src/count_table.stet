@@ -38,6 +38,7 @@ pub fn CountTable.row(self, row: Size) -> [Size] {
 pub fn CountTable.increment(edit self, at: Size, own: Size) {
   require own < @label_count
 
+  claim at < @row_count
   claim @row_count == old @row_count and @label_count == old @label_count
   claim every row in 0..@row_count {
     every label in 0..@label_count {
@@ -50,6 +51,13 @@ pub fn CountTable.increment(edit self, at: Size, own: Size) {
 
 // Adds an empty row after the others.
 pub fn CountTable.add_row(edit self) {
+  claim @row_count == old @row_count + 1 and @label_count == old @label_count
+  claim every row in 0..@row_count {
+    every label in 0..@label_count {
+      @count(row, label) == if row < old @row_count { (old self).count(row, label) } else { 0 }
+    }
+  }
+
   @cells.reserve_exact(@label_count)  // Left to itself, the list would double, and pass its charge.
   @cells.grow_by(@label_count, 0)
   @row_count += 1

@@ -53,6 +53,14 @@ pub spec fn Leaf.is_made_for(self, schema: Schema, bins: BinLimit) -> Bool {
   if @tallies is some(tallies) { tallies.is_made_for(schema, bins) }
 }
 
+// Whether it has counted the same examples as another, in its votes and in any tallies.
+pub spec fn Leaf.has_learned_as(self, other: Leaf) -> Bool {
+  @votes == other.votes
+    and @tallied == other.tallied
+    and @is_active() == other.is_active()
+    and identical(@seen(), other.seen())
+}
+
 pub spec fn Leaf.held_bytes(self) -> Int { @tallies?.held_bytes() else 0 }
 
 pub fn Leaf.suspend(edit self) { @tallies = none }

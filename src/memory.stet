@@ -61,16 +61,49 @@ pub fn share_out(edit leaves: [Leaf], capacity: Size, schema: Schema, bins: BinL
 // Suspends the least promising active leaves, until at most `capacity` are left. Unlike a review,
 // it resumes none.
 pub fn cut_back(edit leaves: [Leaf], capacity: Size, now: Size) {
-  // With no promise, a suspended leaf ranks below every active one.
-  chosen = most_promising(leaves.size, capacity, at => {
-    if leaves[at].is_active() {
-      standing_of(leaves[at], now)
-    } else {
-      Standing { promise: 0.0, is_active: false }
+  claim leaves.count(leaf => leaf.is_active())
+    == min(capacity, (old leaves).count(leaf => leaf.is_active()))
+  claim every kept, active in leaves {
+    every dropped, was in old leaves {
+      if active.is_active() and was.is_active() and not leaves[dropped].is_active() {
+        was.promise(now) <= (old leaves)[kept].promise(now)
+      }
     }
+  }
+
+  claim every at, leaf in leaves {
+    was = (old leaves)[at]
+    leaf.votes == was.votes
+      and leaf.tallied == was.tallied
+      and (not leaf.is_active() or identical(leaf, was))
+  }
+
+  claim leaves.sum(leaf => leaf.tallied) == (old leaves).sum(leaf => leaf.tallied)
+
+  // With no promise, a suspended leaf ranks below every active one.
+  standings = leaves.map(leaf => Standing {
+    promise: if leaf.is_active() { leaf.promise(now) } else { 0.0 },
+    is_active: leaf.is_active(),
   })
 
+  chosen = most_promising(leaves.size, capacity, at => standings[at])
+  prove (every at, leaf in leaves {
+    if chosen[at] { leaf.is_active() }
+  })
+    or every at, leaf in leaves {
+      if leaf.is_active() { chosen[at] }
+    }
+
   for at in 0..leaves.size {
+    invariant leaves.size == old leaves.size and every other, leaf in leaves {
+      was = (old leaves)[other]
+      if other < at and not chosen[other] {
+        not leaf.is_active() and leaf.votes == was.votes and leaf.tallied == was.tallied
+      } else {
+        identical(leaf, was)
+      }
+    }
+
     if not chosen[at] { leaves[at].suspend() }
   }
 }
@@ -120,6 +153,17 @@ fn Standing.sort_key(self, at: Int) -> (F64, Bool, F64, Int) {
   (-weighted, not @is_active, -@promise, at)
 }
 
+proof fn keys_rank_by_preference(
+  first: Standing,
+  first_at: Size,
+  second: Standing,
+  second_at: Size,
+) {
+  claim if first.sort_key(first_at) <= second.sort_key(second_at) {
+    may_be_preferred(first, second)
+  }
+}
+
 fn most_promising(count: Size, capacity: Size, standing: pure fn(Size) -> Standing) -> List<Bool> {
   claim result.size == count
   claim result.count(is_chosen => is_chosen) == min(capacity, count)
@@ -151,6 +195,19 @@ fn most_promising(count: Size, capacity: Size, standing: pure fn(Size) -> Standi
     any entry in ranking { entry.3 == at }
   } by {
     prove unsorted[at].3 == at
+  }
+
+  prove every j in 0..ranking.size {
+    every i in 0..j {
+      may_be_preferred(standing(ranking[i].3), standing(ranking[j].3))
+    }
+  } by {
+    keys_rank_by_preference(
+      standing(ranking[i].3),
+      ranking[i].3,
+      standing(ranking[j].3),
+      ranking[j].3,
+    )
   }
 
   var chosen = List.filled(count, false)

@@ -141,12 +141,13 @@ proof fn SavedTallies.examples_have_its_values(self, field: Size) {
           == count_answering(@examples(), Question { field, test: :at_most(high) }, true, label)
       }
     }
-    :categorical(rows) => every row in 0..rows.row_count {
-      every label in 0..@counts.size {
-        rows.cell(row, label)
-          == count_answering(@examples(), Question { field, test: :equals(row) }, true, label)
+    :categorical(rows) => has_rows_for(@examples(), field, rows.row_count)
+      and every row in 0..rows.row_count {
+        every label in 0..@counts.size {
+          rows.cell(row, label)
+            == count_answering(@examples(), Question { field, test: :equals(row) }, true, label)
+        }
       }
-    }
   }
 
   spec examples = @examples()

@@ -82,7 +82,7 @@ pub type Schema {
 
 // Whether the map has just these names, each with its position.
 spec fn has_positions(positions: Map<Text, Size>, names: [Text]) -> Bool {
-  names.all(name => positions.has(name))
+  (every at, name in names { positions.get(name) == at })
     and every name, position in positions { names.get(position) == name }
 }
 
@@ -100,7 +100,8 @@ spec fn Field.accepts(self, value: Value) -> Bool {
 
 spec fn Field.reads_as(self, value: Value, reading: Reading) -> Bool {
   match reading {
-    :number(number) => value is :number(given) and number == given
+    :number(number) =>
+      value is :number(given) and number == given and identical(number, given + 0.0)
     :category(at) =>
       value is :category(name) and @kind is :categorical(names) and names.get(at) == name
   }
@@ -136,8 +137,34 @@ fn positions_of(names: [Text]) -> Map<Text, Size> fails BadSchema {
   positions
 }
 
+// Whether there's a categorical field of this name, which doesn't have this category yet.
+pub spec fn Schema.can_add(self, field: Str, category: Str) -> Bool {
+  @fields.first_where(one => one.name == field) is some(found) and found.lacks(category)
+}
+
+spec fn Field.lacks(self, category: Str) -> Bool {
+  @kind is :categorical(names) and not names.has(category)
+}
+
+// Whether these are the declarations from `before`, with one more category at the end of a field.
+pub spec fn Schema.has_one_more(self, before: Schema, field: Size) -> Bool {
+  @labels == before.labels
+    and field < @fields.size == before.fields.size
+    and @fields[field].name == before.fields[field].name
+    and @fields[field].kind is :categorical(names)
+    and before.fields[field].kind is :categorical(earlier)
+    and names.size == earlier.size + 1
+    and names[..earlier.size] == earlier
+    and every at, other in @fields { at == field or identical(other, before.fields[at]) }
+}
+
 // Returns the field's position, if this category can be added to it.
 pub fn Schema.check_addition(self, field: Str, category: Str) -> Size fails BadCategory {
+  claim succeeds == @can_add(field, category)
+  claim if succeeds {
+    result < @fields.size and @fields[result].name == field and @fields[result].lacks(category)
+  }
+
   at = @fields.find_where(one => one.name == field) else fail :unknown_field(field)
   if @fields[at].kind is :numeric { fail :numeric_field(field) }
   if @category_positions[at].has(category) { fail :repeated_category(field, category) }
@@ -146,6 +173,16 @@ pub fn Schema.check_addition(self, field: Str, category: Str) -> Size fails BadC
 
 // Puts the category last in its field, so that the others keep their positions.
 pub fn Schema.add_category(edit self, field: Size, category: Str) {
+  proved require field < @fields.size and @fields[field].lacks(category)
+
+  claim @has_one_more(old self, field)
+  claim @fields[field].kind is :categorical(names) and names.last() == category
+  claim every values: List<Value> {
+    if (old self).read(values) returns before {
+      @read(values) returns after and identical(after, before)
+    }
+  }
+
   match edit @fields[field].kind {
     :numeric => panic("the addition was checked")
     :categorical(names) => {

@@ -46,7 +46,8 @@ const overhead_bytes = 128
 // leaves are checked against this, so if it changes, format 1 has to keep the old figure.
 // `more_categories` are counted as if they'd been added to the schema, in any of its fields.
 pub fn tallies_bytes(schema: Schema, bins: BinLimit, more_categories: Size = 0) -> i128 {
-  claim result > 0 and 4 * result >= 5 * planned_bytes(schema, bins)
+  claim result > 0
+    and 4 * result >= 5 * (planned_bytes(schema, bins) + 8 * more_categories * schema.labels.size)
 
   row_bytes = i128(schema.labels.size) * count_bytes
   var bytes = overhead_bytes + row_bytes + i128(more_categories) * row_bytes

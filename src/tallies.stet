@@ -39,12 +39,21 @@ spec fn FieldTally.counts_exactly(self, field: Size, seen: [Seen], label_count: 
           == count_answering(seen, Question { field, test: :at_most(high) }, true, label)
       }
     }
-    :categorical(rows) => rows.label_count == label_count and every row in 0..rows.row_count {
-      every label in 0..label_count {
-        rows.count(row, label)
-          == count_answering(seen, Question { field, test: :equals(row) }, true, label)
+    :categorical(rows) => rows.label_count == label_count
+      and has_rows_for(seen, field, rows.row_count)
+      and every row in 0..rows.row_count {
+        every label in 0..label_count {
+          rows.count(row, label)
+            == count_answering(seen, Question { field, test: :equals(row) }, true, label)
+        }
       }
-    }
+  }
+}
+
+// Whether no example has a category beyond these rows, so that a row that's added starts out right.
+spec fn has_rows_for(seen: [Seen], field: Size, row_count: Size) -> Bool {
+  every one in seen {
+    if one.example.get(field) is some(:category(row)) { row < row_count }
   }
 }
 
@@ -96,6 +105,17 @@ fn FieldTally.add(edit self, reading: Reading, label: Size) {
 
 // Gives a field one more category, which none of these examples had.
 pub fn Tallies.add_category(edit self, field: Size) {
+  claim identical(@seen, old @seen)
+  claim every before: Schema {
+    every after: Schema {
+      every bins: BinLimit {
+        if (old self).is_made_for(before, bins) and after.has_one_more(before, field) {
+          @is_made_for(after, bins)
+        }
+      }
+    }
+  }
+
   match edit @fields[field] {
     :numeric(_) => panic("only a categorical field is given a category")
     :categorical(rows) => rows.add_row()
