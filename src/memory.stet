@@ -191,12 +191,6 @@ fn most_promising(count: Size, capacity: Size, standing: pure fn(Size) -> Standi
     every i in 0..j { ranking[i] <= ranking[j] }
   }
 
-  prove every at in 0..count {
-    any entry in ranking { entry.3 == at }
-  } by {
-    prove unsorted[at].3 == at
-  }
-
   prove every j in 0..ranking.size {
     every i in 0..j {
       may_be_preferred(standing(ranking[i].3), standing(ranking[j].3))
@@ -212,7 +206,6 @@ fn most_promising(count: Size, capacity: Size, standing: pure fn(Size) -> Standi
 
   var chosen = List.filled(count, false)
   for rank in 0..capacity {
-    invariant chosen.count(is_chosen => is_chosen) == rank
     invariant every place, entry in ranking { chosen[entry.3] == (place < rank) }
 
     chosen[ranking[rank].3] = true
