@@ -46,13 +46,14 @@ demo/main.stet is a longer example, with noisy labels. `stet build demo/main.ste
 | `accuracy()`, `correct`, `examples` | Say how many examples were predicted before they were learned. |
 | `node_count()`, `leaf_count()`, `active_leaves()` | Say how large the tree is, and how many leaves have tallies. |
 | `fields()`, `labels()` | Return what was declared, in order. A field's `kind` has its categories. |
+| `add_category(field, category)` | Adds a category to a field, at any time. |
 | `set_max_tally_bytes(bytes)` | Changes the memory budget at once. |
 | `save()`, `save_light()` | Return the tree as bytes, with its tallies or without. |
 | `Tree.restore(bytes, max_tally_bytes)` | Makes a tree from either kind of save. The budget can be left out. |
 
 An example has a value for each field, in the order that you declared them. A call fails with
 `BadExample` if a value is missing, of the wrong kind or not finite, or if a category or the label
-wasn't declared. If a category can be unknown, declare one for that.
+wasn't declared. If a category can be unknown, declare one for that. If a new one turns up, add it.
 
 | Option | Default | Meaning |
 |-|-|-|
@@ -82,6 +83,37 @@ if `tie_limit` is 0.
 
 bench/main.stet times a stream with ten fields. Ten million examples took 20 s on one core, in 22 MB.
 Each split ranks all the leaves, so a tree that's far beyond the default `max_nodes` learns more slowly.
+
+## Adding a category
+After the loop in the first example:
+
+```stet
+tree.add_category("sky", "fog")
+Console.print("{tree.rules()[1]}")
+_ = tree.learn([:number(5.0), :category("fog")], "sail")
+```
+```text
+if wind <= 25.5 and sky is not clear then stay (3,510 of 3,510)
+```
+
+The category goes last in its field, as if it had been declared there and no example had had it yet. So
+it answers no to each question that the tree already asks about that field, and a leaf may later split
+on it. The counts, the accuracy and each leaf's evidence carry on, and no split or review is prompted.
+Names are compared exactly. Labels and fields can't be added. Saves have the added categories, so allow
+for them if you check a restored tree's `fields()`.
+
+**Each category raises `leaf_bytes`,** by 10 bytes for each label. If the active leaves then don't all
+fit the memory budget, the least promising are suspended, and lose their evidence for a split. To
+prevent that, raise the budget first, to cover `leaf_count()` leaves at the new size. The rows also move
+as they grow, and the allocator keeps the memory that they leave. In one trial, that took a process to
+1.7 times its budget.
+
+| `add_category` fails with | If |
+|-|-|
+| `BadCategory.unknown_field` | There's no such field. |
+| `BadCategory.numeric_field` | The field is numeric. |
+| `BadCategory.repeated_category` | The field already has that category. |
+| `BudgetTooSmall` | The budget would have no room for even one leaf's tallies. |
 
 ## Saving and resuming
 Each run of this program carries on from where the last one stopped. It's demo/resume.stet.
@@ -165,7 +197,7 @@ These hold for every call that returns. That no call panics is only tested, exce
   `examples`.
 - If that leaf is active, the example also goes into its tally for every field, once, and into no
   other leaf's. The counts are exact for each category and at each cut, however the bins have merged.
-  A leaf only loses its tallies when it splits or a review suspends it.
+  A leaf only loses its tallies when it splits, or a review or an added category suspends it.
 
 **Budgets**
 - The tree never has more than `max_nodes` nodes.
@@ -181,6 +213,16 @@ These hold for every call that returns. That no call panics is only tested, exce
   active leaf never loses its tallies to a suspended one that has at most twice its own. Of two leaves
   that were both active, or both suspended, the less promising is never preferred. Working out a
   leaf's promise is only tested.
+
+**Added categories**
+- An addition succeeds exactly when the field is categorical, lacks that category, and the new
+  `leaf_bytes` is within the budget. One that's refused changes nothing.
+- The category goes last in that field, and no other declaration changes. No other call changes any.
+- Every example that was accepted before still is, and gets the same prediction.
+- The branches, the label counts, the accuracy and the time of the next review all stay. A leaf that
+  stays active has the same examples in its tallies, and all of the above holds of its later calls.
+- No leaf resumes. As many stay active as the budget has room for, and none is suspended in favor of a
+  less promising one. Memory is freed before more is taken.
 
 **Restored trees**
 - Whatever the bytes, `restore` comes to an end, and reading and checking them doesn't panic. That leaves
@@ -201,6 +243,9 @@ These hold for every call that returns. That no call panics is only tested, exce
   budget all the way. Also the size of a save, and that today's saves still read.
 - Which reason a bad save is given, and that a forged one is refused if its branches or counts
   contradict each other. Those checks run on every call.
+- That a tree which is given a category goes on as one that declared it, with the same `leaf_bytes`,
+  rules and saves, so long as memory isn't short. If it is, the tree is compared with the plain tree.
+  Also which `BadCategory` a refusal gives.
 - That gains which are equal on paper come out within a billionth of a bit of each other.
 - That a leaf does split when it should, which bins are merged, what a leaf predicts and how promising
   it is. Each is compared with a plain tree that keeps all its examples, with from 2 to 50 bins.
@@ -209,7 +254,7 @@ These hold for every call that returns. That no call panics is only tested, exce
 - The gain, against the fall in entropy, and the bound, against Hoeffding's inequality.
 - That the tallies' real memory is within the budget, in a copy of a tree too. A test counts what
   they ask the heap for, and test/memory.stet measures a native process. Another target's allocator
-  may round differently.
+  may round differently. For an added category, only what they ask for is tested.
 - That the rules agree with the predictions, and that a printed rule reads back exactly.
 - Which declarations are refused, and which reason a refusal gives.
 
