@@ -62,7 +62,7 @@ wasn't declared. If a category can be unknown, declare one for that. If a new on
 | `check_every` | 200 | How many examples a leaf tallies between attempts to split. |
 | `bins` | 32 | How many bins a leaf has for each numeric field, from 2 up. They follow the data, so you give no range. |
 | `max_nodes` | 10,000 | The node budget, for branches and leaves together. |
-| `max_tally_bytes` | 32 MiB | The memory budget for tallies, of which each active leaf is charged `leaf_bytes`. The nodes themselves are extra. |
+| `max_tally_bytes` | 32 MiB | The memory budget for tallies, of which each active leaf is charged `leaf_bytes`. The nodes and the names are extra. |
 
 A question is "is this number at most t?" or "is this category c?", and is scored by its information
 gain. The bound is √(R² ln(1/δ) / 2n), where n is the examples in the leaf's tallies and R is log₂ of
@@ -105,8 +105,8 @@ for them if you check a restored tree's `fields()`.
 **Each category raises `leaf_bytes`,** by 10 bytes for each label. If the active leaves then don't all
 fit the memory budget, the least promising are suspended, and lose their evidence for a split. To
 prevent that, raise the budget first, to cover `leaf_count()` leaves at the new size. The rows also move
-as they grow, and the allocator keeps the memory that they leave. In one trial, that took a process to
-1.7 times its budget.
+as they grow, and the allocator keeps the memory that they leave. That can take a process past its budget,
+and a small budget furthest: in one trial, 2 MiB became over 5 MiB.
 
 | `add_category` fails with | If |
 |-|-|
@@ -180,10 +180,10 @@ These hold for every call that returns. That no call panics is only tested, exce
 **Splits**
 - A leaf splits only if its tallies hold two different labels, and its best question leads by more
   than the bound or the bound is below the tie limit.
-- The gain behind a split is that of the question it asks, on the examples in the leaf's tallies. No
-  category, and no cut between two bins, gains over a billionth of a bit more, and it's the earliest
-  question of which that's true. Its lead is measured against all of those in the other fields. The
-  formulas for a gain and for the bound are only tested.
+- A split asks the best question for the examples in the leaf's tallies, out of every category and every
+  cut between two bins. Of those within a billionth of a bit of the highest gain, it asks the earliest.
+  Its lead is over the best question about any other field. The formulas for a gain and for the bound
+  are only tested.
 - A split divides those examples between two new leaves. Each is counted on the side that its answer
   leads to, and neither side is empty.
 
@@ -191,19 +191,21 @@ These hold for every call that returns. That no call panics is only tested, exce
 - `learn` accepts an example exactly when its values and label fit the declarations. A refused
   example changes nothing.
 - `learn` returns just what `predict` would have returned before it, and counts the example as correct
-  exactly when that was its label.
-- An example follows its answers from the root to one leaf, which counts it under its own label. No
-  other leaf's label counts change. The examples counted by all leaves, past and present, add up to
-  `examples`.
+  exactly when that was its label. That `predict` gives the commonest label of the right leaf is only
+  tested.
+- An example that's learned follows its answers from the root to one leaf, which counts it under its own
+  label. No other leaf's label counts change. The examples counted by all leaves, past and present, add
+  up to `examples`.
 - If that leaf is active, the example also goes into its tally for every field, once, and into no
   other leaf's. The counts are exact for each category and at each cut, however the bins have merged.
   A leaf only loses its tallies when it splits, or a review or an added category suspends it.
 
 **Budgets**
 - The tree never has more than `max_nodes` nodes.
-- The active leaves, at `leaf_bytes` each, never exceed `max_tally_bytes`. Nor do the counts and bins
-  in their tallies, at 8 and 32 bytes each with a quarter added for the allocator. That a real
-  process takes no more is only tested.
+- The active leaves, at `leaf_bytes` each, never exceed `max_tally_bytes`. `leaf_bytes` covers a leaf's
+  counts and bins, at 8 and 32 bytes each, with a quarter added for the allocator. That it isn't far too
+  high, which would suspend leaves and refuse additions for nothing, is only tested. So is the memory
+  that a real process takes, and **that can pass the budget once categories are added.**
 - Each active leaf has room for just the `bins` that you asked for. No option changes, unless you
   call `set_max_tally_bytes`, and that loses nothing but the tallies of the leaves that it suspends.
 - The leaves are reviewed after each split and change of budget, and at least every 1,000 examples,
@@ -225,12 +227,13 @@ These hold for every call that returns. That no call panics is only tested, exce
   less promising one. Memory is freed before more is taken.
 
 **Restored trees**
-- Whatever the bytes, `restore` comes to an end, and reading and checking them doesn't panic. That leaves
-  out the sum for `leaf_bytes`, which would need billions of both fields and labels to overflow. That it
-  doesn't panic afterward, as it builds the tallies and reviews the leaves, is only tested.
+- Whatever the bytes, `restore` comes to an end. Reading and checking them doesn't panic, unless working
+  out `leaf_bytes` overflows, which would take billions of both fields and labels. That building the tree
+  afterward doesn't panic is only tested, and **if you give no budget, a forged save can use up all the
+  memory and end the program.**
 - Any tree that it returns is within both budgets, its leaves' examples add up to `examples`, and all
-  of the above holds of its later calls. A save doesn't have the examples in its tallies, so for those,
-  read "some examples that give just the saved counts".
+  of the above holds of its later calls. A save has counts and not examples, so where a rule speaks of
+  the examples in a leaf's tallies, it holds for some set of examples with just the saved counts.
 - The tree has the memory budget that you gave, if you gave one, and has then been reviewed. It has as
   many active leaves as its budget has room for, or none if it's full.
 - A save that's cut short, has anything after its end, or has any one byte changed is never restored.
@@ -254,7 +257,7 @@ These hold for every call that returns. That no call panics is only tested, exce
 - The gain, against the fall in entropy, and the bound, against Hoeffding's inequality.
 - That the tallies' real memory is within the budget, in a copy of a tree too. A test counts what
   they ask the heap for, and test/memory.stet measures a native process. Another target's allocator
-  may round differently. For an added category, only what they ask for is tested.
+  may round differently. Once a category is added, only what they ask for stays within the budget.
 - That the rules agree with the predictions, and that a printed rule reads back exactly.
 - Which declarations are refused, and which reason a refusal gives.
 
