@@ -1,5 +1,67 @@
 # Reviews
 
+## 2027-01-09, a second look, where the first review didn't go (853a7e1)
+**Two bugs found.** Neither is a wrong answer or lost data. Options are the defaults unless given.
+
+### Bug 1: a program that adds the package and calls `learn` can't be released
+- **Input:** Make a project with `stet new user tool`, and remove its sample tests. In it, run
+  `stet add DIR you/hoeffding`, put README.md's first example in src/main.stet, and run `stet release`.
+- **Right answer:** out/main is built. SPEC.md asks for a package that other programs import, these are
+  README.md's own steps, and a release is how a Stet program ships.
+- **What it did:** It exits with 1 and builds nothing. The caller's `stet prove` fails at the same claim.
+  ```text
+  deps/you.hoeffding/hoeffding.stet:264: not proved: the proof obligation on src/justified.stet:129
+  isn't proved. The search reached its limit at src/justified.stet:129.
+  release: FAILED: the claim at deps/you.hoeffding/hoeffding.stet:264 isn't proved.
+  ```
+  It's the same with `--fresh --thorough`, with this project's proofs/found copied in, after
+  `stet prove deps`, and with the package as it was before categories could be added (2762a28).
+- **What passes:** The package's own `stet prove --thorough` and `stet release`, so the gate doesn't show
+  this. So do the caller's `stet build` and `stet prove deps`, the release of a caller that never calls
+  `learn`, and that of one which has the source among its own files. The toolchain (20270105-b000e3838)
+  may share the blame.
+
+### Bug 2: learning takes minutes when there are many categories and many labels
+- **Input:** The one field is shop (s0 to s4999), and the labels are k0 to k199, as when payments are
+  sorted by kind. For n from 0 to 999,999, learn the shop n mod 5,000 with the label n mod 200.
+- **Right answer:** Seconds. A scratch copy with one more line took 13 s, and its full save had the same
+  size and CRC, so the rules don't call for the rest of the work.
+- **What it did:** It took 133 s, or 105 s as a release. With two labels it takes 1.5 s, and README.md's
+  only figure comes to 2 s for a million examples. With a few busy shops and a tenth of the labels
+  random, it took 85 s, against the copy's 9 s. With 40,000 shops and 50 labels, it took over 200 s,
+  against 45 s.
+
+### What else I tried
+- 3,000 random streams, with additions and restores, against a tree that I wrote in Python from README.md
+  and NOTES.md. Every prediction, count and split agreed, over 7,179 splits. Memory wasn't short, and no
+  bins merged. Development and plain builds gave the same saves.
+- Known answers, on a million examples each: noisy LED digits (73% right by the end, of a possible 74%),
+  a noisy slanted boundary (89% of 90%), the same beside a timestamp, and a rare label in a long tail. A
+  rare label in a narrow band was only partly found.
+- One change at a time: numbers scaled by 1e300 or 1e-300, negated, shifted or put through exp, and labels
+  reordered or unused. The accuracy moved by less than 0.001.
+- demo/resume.stet with its file cut short, empty or reached through a link. It refuses the first two, and
+  follows the link. Four runs at once leave one whole save, and the others' learning is lost.
+- Not tried: other processors, JavaScript or Wasm, so "the same bytes on any machine" was seen on one only.
+
+### For the owner to decide
+Each follows from a rule or a gap that README.md or NOTES.md names.
+1. **Noise fills the tree for good, and a shop that's added after that is never learned.** Declare one
+   number and shop (north), with random numbers, and label 1% of the examples b at random and the rest a.
+   The tree is full after 22 million. Add east, and make it a tenth of the stream, always b. None of its
+   million examples was predicted. The addition succeeds, and nothing can raise `max_nodes`.
+2. **A timestamp that's declared first can stop all learning.** Declare the number tick, and then p (0, 1)
+   and q (0, 1). Each tick has all four pairs, and the label is whether p equals q. After a million
+   examples the tree has 589 nodes, one rule and 25% right. With tick declared last, it has 7 nodes and
+   99.7%. All the gains are 0, so the first field wins every tie.
+3. **A category that decides among many labels is learned very slowly.** Give each of 200 categories a
+   label of its own, and learn them in turn. After a million examples, 1.4% were predicted. With the same
+   field declared as a number, 96.8% were.
+4. **A large node budget is slow.** On noise in two numbers, with `tie_limit` 0.25, reaching 10,000 nodes
+   took 1.3 s, and 80,000 took 84 s, for ten times the examples.
+5. **A light save gives away an example.** With one number, I learned 51,000, 62,000 and 73,519.25, and
+   worked 73,519.25 back out of the save's hash in one line.
+
 ## 2027-01-09, after categories could be added (0cb9251)
 **No bug found.**
 
