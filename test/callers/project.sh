@@ -28,3 +28,18 @@ expect_output() {
   out/main > "$work/printed" < /dev/null
   diff - "$work/printed"
 }
+
+# Releases and runs a program that makes a tree, and then makes the calls on standard input.
+release_calls() {
+  {
+    echo 'import you/hoeffding { Field, Options, Tree }'
+    echo 'fn main() {'
+    echo '  fields: List<Field> = [Field.numeric("wind"), Field.categorical("sky", ["clear"])]'
+    echo '  var tree = Tree(fields, ["sail", "stay"], Options { check_every: 100 })'
+    sed 's/^/  /'
+    echo '}'
+  } > src/main.stet
+  stet check --fix
+  stet release
+  out/main
+}
