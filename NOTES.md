@@ -28,6 +28,7 @@
 13. The same calls give the same bytes on any machine, and every later version reads today's saves.
 14. Adding a category changes no prediction for an example that was accepted before.
 15. An addition that's refused changes nothing.
+16. A program that adds the package can be released, whichever calls it makes.
 
 ## Other rules that a user would notice
 - The first example can't be predicted, and counts as a miss in the accuracy.

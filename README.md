@@ -116,7 +116,8 @@ and a small budget furthest: in one trial, 2 MiB became over 5 MiB.
 | `BudgetTooSmall` | The budget would have no room for even one leaf's tallies. |
 
 ## Saving and resuming
-Each run of this program carries on from where the last one stopped. It's demo/resume.stet.
+Each run of this program carries on from where the last one stopped. It's demo/resume.stet. It uses a
+file, so run `stet needs --fix` in your project to allow that.
 
 ```stet
 import io
@@ -259,6 +260,8 @@ These hold for every call that returns. That no call panics is only tested, exce
   they ask the heap for, and test/memory.stet measures a native process. Another target's allocator
   may round differently. Once a category is added, only what they ask for stays within the budget.
 - That the rules agree with the predictions, and that a printed rule reads back exactly.
+- That a program which adds the package can be released. Scripts in test/ release the examples above,
+  and a program that makes every call. slow/release_each_call.sh releases one for each call alone.
 - Which declarations are refused, and which reason a refusal gives.
 
 ## What's checked at run time

@@ -144,9 +144,10 @@ proof fn Tallies.winner_wins(
   prove @has_no_equal_before(question)
 }
 
-// Whether these are the gains of all of a field's questions, in order.
+// Whether these are the gains of all of a field's questions, in order. A proof's list may be of any
+// size, so this has to say that each position is a Size.
 spec fn Tallies.has_gains(self, field: Size, gains: [Gain?]) -> Bool {
-  every at: Size {
+  gains.size <= Size.largest() and every at: Size {
     if at < gains.size {
       identical(gains[at], @gain_at(field, at))
     } else {
