@@ -10,3 +10,6 @@ fi
 stet build test/additions/shops.stet -o tmp/shops
 tmp/shops 32
 tmp/shops 2
+
+stet build test/additions/drawn.stet -o tmp/drawn
+for seed in $(seq 40); do tmp/drawn "$seed"; done

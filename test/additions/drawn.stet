@@ -1,0 +1,78 @@
+// Whatever its fields, a tree that fills its budget stays within it as categories are added. The
+// argument is the seed that draws the tree.
+
+import hoeffding { BinLimit, Field, Options, Tree, Value }
+import random
+
+import ./peak { peak_bytes, resident_bytes }
+
+data Broken { what: Text }
+
+// The most that one of these short names takes, in its list and its map. The budget leaves it out.
+const name_bytes = 144
+
+// Every tree has a field of shops, after its numbers and its fields of three categories.
+data Plan { numbers: Size, triples: Size, shops: Size, labels: Size, bins: BinLimit, leaves: Size }
+
+fn pick(edit rng: random.Rng, choices: [Size]) -> Size { choices[rng.below(choices.size)] }
+
+fn draw_plan(edit rng: random.Rng) -> Plan {
+  Plan {
+    numbers: pick(edit rng, [1, 1, 2, 8, 20]),
+    triples: pick(edit rng, [0, 0, 2, 20]),
+    shops: pick(edit rng, [1, 1, 50, 400]),
+    labels: pick(edit rng, [2, 2, 3, 10, 50]),
+    bins: pick(edit rng, [2, 8, 32, 32, 64]),
+    leaves: pick(edit rng, [500, 2000]),
+  }
+}
+
+fn names(count: Size) -> List<Text> { List.filled_by(count, n => "{n}") }
+
+fn new_tree(plan: Plan) -> Tree {
+  var fields = List.filled_by(plan.numbers, at => Field.numeric("x{at}"))
+  for at in 0..plan.triples { fields.push(Field.categorical("c{at}", names(3))) }
+  fields.push(Field.categorical("shop", names(plan.shops)))
+  Tree(fields, names(plan.labels), Options { bins: plan.bins, check_every: 2, tie_limit: 100.0 })
+}
+
+fn learn_noise(edit tree: Tree, edit rng: random.Rng, labels: Size) {
+  values = tree.fields().map(field => match field.kind {
+    :numeric => Value.number(rng.float())
+    :categorical(categories) => Value.category(categories[rng.below(categories.size)])
+  })
+
+  _ = tree.learn(values, "{rng.below(labels)}")
+}
+
+fn main() {
+  seed = Env.args().first()?.to_int() else fail Broken { what: "usage: drawn SEED" }
+  var rng = random.new(seed)
+  plan = draw_plan(edit rng)
+  var tree = new_tree(plan)
+  first_charge = tree.leaf_bytes
+  budget = min(plan.leaves * first_charge, 32 << 20)
+
+  // The nodes are grown first, with hardly any tallies, so that they aren't measured.
+  tree.set_max_tally_bytes(first_charge)
+  while tree.leaf_count() <= budget / first_charge { learn_noise(edit tree, edit rng, plan.labels) }
+  before = resident_bytes()
+  tree.set_max_tally_bytes(budget)
+
+  // The categories go to the last few fields in turn, until most of the leaves have had to go.
+  growing = 1 + rng.below(plan.triples + 1)
+  var added = 0
+  while tree.leaf_bytes < 20 * first_charge {
+    field = tree.fields()[tree.fields().size - 1 - added % growing].name
+    tree.add_category(field, "new {added}")
+    added += 1
+    for _ in 0..5 { learn_noise(edit tree, edit rng, 1) }  // With one label, no leaf splits.
+
+    if added % 32 == 0 or tree.leaf_bytes >= 20 * first_charge {
+      taken = peak_bytes() - before - added * name_bytes
+      if taken > budget {
+        fail Broken { what: "{plan} took {taken} bytes of {budget}, with {added} categories added" }
+      }
+    }
+  }
+}
