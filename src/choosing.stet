@@ -70,7 +70,8 @@ fn Tallies.question_at(self, field: Size, at: Size) -> (Question, List<Size>) {
   for next in 0..at + 1 {
     invariant match @fields[field] {
       :numeric(histogram) => histogram.counts_bins(next, yes)
-      :categorical(rows) => next == 0 or yes == rows.row(next - 1)
+      :categorical(rows) => next == 0
+        or every label, count in yes { count == rows.count(next - 1, label) }
     }
 
     @fields[field].count_next(next, edit yes)
@@ -103,6 +104,6 @@ fn FieldTally.test_at(self, at: Size) -> Test {
 fn FieldTally.count_next(self, at: Size, edit yes: [Size]) {
   match self {
     :numeric(histogram) => histogram.count_next(at, edit yes)
-    :categorical(rows) => yes.copy_from(rows.row(at))
+    :categorical(rows) => rows.copy_row(at, edit yes)
   }
 }

@@ -4,7 +4,7 @@ part saved_table
 
 import ./counts { zeros }
 import ./envelope { BadSave }
-import ./wire { Reader, Words, check }
+import ./wire { Reader, Words, Writer, check }
 
 pub type CountTable {
   pub readonly row_count: Size,
@@ -28,11 +28,20 @@ pub fn CountTable.new(row_count: Size, label_count: Size) -> CountTable {
   CountTable { row_count, label_count, cells: List.filled(row_count * label_count, Size(0)) }
 }
 
-pub fn CountTable.row(self, row: Size) -> [Size] {
-  claim result.size == @label_count
-  claim every label, count in result { count == @count(row, label) }
+pub inline fn CountTable.copy_row(self, row: Size, edit counts: [Size]) {
+  require counts.size == @label_count
 
-  @cells[row * @label_count..][..@label_count]
+  claim every label, count in counts { count == @count(row, label) }
+
+  counts.copy_from(@cells[row * @label_count..][..@label_count])
+}
+
+pub fn CountTable.add_row_to(self, row: Size, edit counts: [Size]) {
+  require counts.size == @label_count
+
+  claim every label, count in counts { count == (old counts)[label] + @count(row, label) }
+
+  for label in 0..counts.size { counts[label] += @cells[row * @label_count + label] }
 }
 
 pub fn CountTable.increment(edit self, at: Size, own: Size) {

@@ -4,12 +4,6 @@ pub const count_bytes = 8
 
 pub fn zeros(size: Size) -> List<Size> { List.filled(size, Size(0)) }
 
-pub fn add_to(edit counts: [Size], more: [Size]) {
-  require counts.size == more.size
-
-  for label, count in more { counts[label] += count }
-}
-
 // Returns the commonest label, or the first of those that tie. It's none if nothing was counted.
 pub fn majority(counts: [Size]) -> Size? {
   claim (result is none) == counts.all(count => count == 0)

@@ -8,7 +8,7 @@
 part saved_histogram
 
 import ./count_table { CountTable, SavedTable }
-import ./counts { add_to, count_bytes }
+import ./counts { count_bytes }
 import ./envelope { BadSave }
 import ./fixed_list { FixedList }
 import ./wire { Reader, Words, Writer, check }
@@ -190,7 +190,7 @@ pub fn Histogram.threshold(self, gap: Size) -> F64 {
 pub fn Histogram.count_next(self, gap: Size, edit at_most: [Size]) {
   claim if @counts_bins(gap, old at_most) { @counts_bins(gap + 1, at_most) }
 
-  add_to(edit at_most, @rows.row(@bins.items()[gap].row))
+  @rows.add_row_to(@bins.items()[gap].row, edit at_most)
 }
 
 // Whether these are the counts by label of the samples in the first `size` bins.

@@ -11,7 +11,7 @@ pub fn Histogram.save(self, edit out: Writer) {
     out.number(bin.high)
   }
 
-  for bin in @bins.items() { out.counts(@rows.row(bin.row)) }
+  for bin in @bins.items() { @rows.save_rows(bin.row, bin.row + 1, edit out) }
 }
 
 // A histogram that's still in a save's bytes. It has a row for each bin.

@@ -1,6 +1,10 @@
-// Reads saved rows of counts back.
+// Saves rows of counts, and reads them back.
 
 part of count_table
+
+pub fn CountTable.save_rows(self, first: Size, end: Size, edit out: Writer) {
+  out.counts(@cells[first * @label_count..end * @label_count])
+}
 
 // Rows of counts by label that are still in a save's bytes.
 pub type SavedTable { pub readonly row_count: Size, pub readonly label_count: Size, cells: Words }

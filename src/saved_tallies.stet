@@ -9,7 +9,7 @@ pub fn Tallies.save(self, edit out: Writer) {
   for tally in @fields {
     match tally {
       :numeric(histogram) => histogram.save(edit out)
-      :categorical(rows) => out.counts(rows.cells)
+      :categorical(rows) => rows.save_rows(0, rows.row_count, edit out)
     }
   }
 }
