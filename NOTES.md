@@ -15,8 +15,9 @@
 3. Each example is tested before it's learned, so the accuracy never flatters the tree.
 4. Each example is tallied in exactly one leaf, and one that's refused changes nothing.
 5. The tree never has more nodes than its budget.
-6. The tallies never outgrow their memory budget, and a review uses all the room there is while the
-   tree can still grow. When the budget shrinks, the least promising active leaves go first.
+6. The tallies' real memory never outgrows their budget, whether categories are declared or added. A
+   review uses all the room there is while the tree can still grow. When the budget shrinks, the least
+   promising active leaves go first.
 7. An active leaf never loses its tallies to a suspended leaf that has at most twice its promise, and
    no review leaves a leaf suspended that has more than twice the promise of an active one.
 8. The rules that I read say just what the tree predicts.
@@ -49,8 +50,8 @@
   twice.
 - With `tie_limit` at 0, a noisy leaf may never split, and so keep its memory for good.
 - Once the node budget has no room for a split, every leaf is suspended.
-- `leaf_bytes` is the most that a leaf's tallies take, including the allocator's rounding, so a full
-  budget may use less than it allows.
+- `leaf_bytes` is the most that a leaf's tallies take, including the allocator's rounding. A count is
+  charged for 8 bytes and usually takes 2, so a full budget may use far less than it allows.
 - A memory budget that can't hold one leaf's tallies is refused.
 - Adding a category isn't a review, even if it suspends leaves. It suspends as few as it can, resumes
   none, and leaves the next review when it was due.

@@ -104,9 +104,8 @@ for them if you check a restored tree's `fields()`.
 
 **Each category raises `leaf_bytes`,** by 10 bytes for each label. If the active leaves then don't all
 fit the memory budget, the least promising are suspended, and lose their evidence for a split. To
-prevent that, raise the budget first, to cover `leaf_count()` leaves at the new size. The rows also move
-as they grow, and the allocator keeps the memory that they leave. That can take a process past its budget,
-and a small budget furthest: in one trial, 2 MiB became over 5 MiB.
+prevent that, raise the budget first, to cover `leaf_count()` leaves at the new size. The tallies' real
+memory stays within the budget during and after an addition.
 
 | `add_category` fails with | If |
 |-|-|
@@ -204,9 +203,9 @@ These hold for every call that returns. That no call panics is only tested, exce
 **Budgets**
 - The tree never has more than `max_nodes` nodes.
 - The active leaves, at `leaf_bytes` each, never exceed `max_tally_bytes`. `leaf_bytes` covers a leaf's
-  counts and bins, at 8 and 32 bytes each, with a quarter added for the allocator. That it isn't far too
+  counts and bins, at up to 8 and 32 bytes each, with a quarter added for the allocator. That it isn't far too
   high, which would suspend leaves and refuse additions for nothing, is only tested. So is the memory
-  that a real process takes, and **that can pass the budget once categories are added.**
+  that a real process takes.
 - Each active leaf has room for just the `bins` that you asked for. No option changes, unless you
   call `set_max_tally_bytes`, and that loses nothing but the tallies of the leaves that it suspends.
 - The leaves are reviewed after each split and change of budget, and at least every 1,000 examples,
@@ -257,8 +256,10 @@ These hold for every call that returns. That no call panics is only tested, exce
 - That a tree which is short of memory keeps learning when its examples come in batches.
 - The gain, against the fall in entropy, and the bound, against Hoeffding's inequality.
 - That the tallies' real memory is within the budget, in a copy of a tree too. A test counts what
-  they ask the heap for, and test/memory.stet measures a native process. Another target's allocator
-  may round differently. Once a category is added, only what they ask for stays within the budget.
+  they ask the heap for, test/memory.stet measures a native process, and test/additions.sh measures the
+  peak as categories are added to trees of many shapes. Another target's allocator may differ. Small
+  counts take less than they're charged, which leaves room for the memory that the allocator keeps.
+  Only one of the trees that are measured has counts above 65,535, and none has counts in the billions.
 - That the rules agree with the predictions, and that a printed rule reads back exactly.
 - That a program which adds the package can be released. Scripts in test/ release the examples above,
   and a program that makes every call. slow/release_each_call.sh releases one for each call alone.

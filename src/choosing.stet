@@ -101,7 +101,7 @@ fn FieldTally.test_at(self, at: Size) -> Test {
 }
 
 // Turns the previous test's counts of the examples that pass into this one's.
-fn FieldTally.count_next(self, at: Size, edit yes: [Size]) {
+inline fn FieldTally.count_next(self, at: Size, edit yes: [Size]) {
   match self {
     :numeric(histogram) => histogram.count_next(at, edit yes)
     :categorical(rows) => rows.copy_row(at, edit yes)

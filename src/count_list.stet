@@ -35,13 +35,13 @@ pub spec fn CountList.held_bytes(self) -> Int {
 pub fn CountList.new(size: Size) -> CountList {
   claim result.size == size and every at in 0..size { result.count(at) == 0 }
 
-  pages =
-    List.filled_by(size.ceil_div(page_size), at => Page(min(page_size, size - at * page_size)))
-  CountList { size, pages }
+  var list = CountList { size: 0, pages: [] }
+  list.grow_by(size)
+  list
 }
 
 pub inline fn CountList.get(self, at: Int) -> Size {
-  claim at < @size and result == @count(at)
+  claim 0 <= at < @size and result == @count(at)
 
   @pages[at >> page_bits].get(at & (page_size - 1))
 }
@@ -64,7 +64,7 @@ pub inline fn CountList.copy_to(self, start: Int, edit counts: [Size]) {
 }
 
 pub inline fn CountList.add(edit self, at: Int, more: Int) {
-  claim at < @size == old @size
+  claim 0 <= at < @size == old @size
   claim every other in 0..@size {
     @count(other) == (old self).count(other) + if other == at { more } else { 0 }
   }
@@ -80,14 +80,11 @@ pub fn CountList.grow_by(edit self, more: Size) {
   }
 
   end = @size + more
+  @pages.reserve_exact(end.ceil_div(page_size) - @pages.size)
   while @size < end {
     decreases end - @size
 
-    if @size % page_size == 0 {
-      @pages.reserve_exact(1)
-      @pages.push(Page(0))
-    }
-
+    if @size % page_size == 0 { @pages.push(Page(0)) }
     step = min(end - @size, page_size - @size % page_size)
     @pages[@size / page_size].grow_by(step)
     @size += step

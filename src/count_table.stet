@@ -2,21 +2,21 @@
 
 part saved_table
 
-import ./counts { zeros }
+import ./count_list { CountList }
 import ./envelope { BadSave }
 import ./wire { Reader, Words, Writer, check }
 
 pub type CountTable {
   pub readonly row_count: Size,
   pub readonly label_count: Size,
-  pub readonly cells: List<Size>,
+  pub readonly cells: CountList,
 }
   claim @cells.size == @row_count * @label_count
 
 pub spec fn CountTable.count(self, row: Int, label: Int) -> Int {
   opaque
 
-  @cells.get(row * @label_count + label) else 0
+  @cells.count(row * @label_count + label)
 }
 
 pub fn CountTable.new(row_count: Size, label_count: Size) -> CountTable {
@@ -25,7 +25,7 @@ pub fn CountTable.new(row_count: Size, label_count: Size) -> CountTable {
     every label in 0..label_count { result.count(row, label) == 0 }
   }
 
-  CountTable { row_count, label_count, cells: List.filled(row_count * label_count, Size(0)) }
+  CountTable { row_count, label_count, cells: CountList(row_count * label_count) }
 }
 
 pub inline fn CountTable.copy_row(self, row: Size, edit counts: [Size]) {
@@ -33,7 +33,7 @@ pub inline fn CountTable.copy_row(self, row: Size, edit counts: [Size]) {
 
   claim every label, count in counts { count == @count(row, label) }
 
-  counts.copy_from(@cells[row * @label_count..][..@label_count])
+  @cells.copy_to(row * @label_count, edit counts)
 }
 
 pub fn CountTable.add_row_to(self, row: Size, edit counts: [Size]) {
@@ -41,10 +41,10 @@ pub fn CountTable.add_row_to(self, row: Size, edit counts: [Size]) {
 
   claim every label, count in counts { count == (old counts)[label] + @count(row, label) }
 
-  for label in 0..counts.size { counts[label] += @cells[row * @label_count + label] }
+  for label in 0..counts.size { counts[label] += @cells.get(row * @label_count + label) }
 }
 
-pub fn CountTable.increment(edit self, at: Size, own: Size) {
+pub inline fn CountTable.increment(edit self, at: Size, own: Size) {
   require own < @label_count
 
   claim at < @row_count
@@ -55,7 +55,7 @@ pub fn CountTable.increment(edit self, at: Size, own: Size) {
     }
   }
 
-  @cells[at * @label_count + own] += 1
+  @cells.add(at * @label_count + own, 1)
 }
 
 // Adds an empty row after the others.
@@ -67,8 +67,7 @@ pub fn CountTable.add_row(edit self) {
     }
   }
 
-  @cells.reserve_exact(@label_count)  // Left to itself, the list would double, and pass its charge.
-  @cells.grow_by(@label_count, 0)
+  @cells.grow_by(@label_count)
   @row_count += 1
 }
 
@@ -82,8 +81,10 @@ pub fn CountTable.move_row(edit self, source: Size, target: Size) {
   for label in 0..@label_count {
     invariant @has_moved(old self, source, target, label)
 
-    moved = replace(edit @cells[source * @label_count + label], 0)
-    @cells[target * @label_count + label] += moved
+    moved = @cells.get(source * @label_count + label)
+    if moved == 0 { continue }
+    @cells.add(source * @label_count + label, -moved)
+    @cells.add(target * @label_count + label, moved)
   }
 }
 

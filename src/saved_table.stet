@@ -3,7 +3,7 @@
 part of count_table
 
 pub fn CountTable.save_rows(self, first: Size, end: Size, edit out: Writer) {
-  out.counts(@cells[first * @label_count..end * @label_count])
+  for at in first * @label_count..end * @label_count { out.size(@cells.get(at)) }
 }
 
 // Rows of counts by label that are still in a save's bytes.
@@ -85,8 +85,15 @@ pub fn CountTable.restore(saved: SavedTable, row_count: Size) -> CountTable {
     }
   }
 
-  var cells = zeros(row_count * saved.label_count)
-  for at in 0..saved.cells.size() { cells[at] = Size(saved.cells.at(at)) }
+  var cells = CountList(row_count * saved.label_count)
+  for at in 0..saved.cells.size() {
+    invariant cells.size == row_count * saved.label_count and every other in 0..cells.size {
+      cells.count(other) == if other < at { saved.cells.value(other) } else { 0 }
+    }
+
+    count = Size(saved.cells.at(at))
+    if count > 0 { cells.add(at, count) }
+  }
 
   CountTable { row_count, label_count: saved.label_count, cells }
 }

@@ -14,19 +14,19 @@ pub spec fn Tallies.is_made_for(self, schema: Schema, bins: BinLimit) -> Bool {
     }
 }
 
-// The bytes in these tallies' lists, at 8 for a count and 32 for a bin.
+// The bytes in these tallies' lists, at up to 8 for a count and 32 for a bin.
 pub spec fn Tallies.held_bytes(self) -> Int {
   8 * @counts.size + @fields.sum(tally => tally.held_bytes())
 }
 
 spec fn FieldTally.held_bytes(self) -> Int {
   match self {
-    :numeric(histogram) => 8 * histogram.rows.cells.size + 32 * histogram.bins.capacity()
-    :categorical(rows) => 8 * rows.cells.size
+    :numeric(histogram) => histogram.rows.cells.held_bytes() + 32 * histogram.bins.capacity()
+    :categorical(rows) => rows.cells.held_bytes()
   }
 }
 
-// What `held_bytes` comes to, for any tallies that are made for this schema.
+// The most that `held_bytes` comes to, for any tallies that are made for this schema.
 pub spec fn planned_bytes(schema: Schema, bins: BinLimit) -> Int {
   8 * schema.labels.size
     + schema.fields.sum(field => field_bytes(field.kind, schema.labels.size, bins))

@@ -57,8 +57,13 @@ test "tallies ask for the memory that they're charged for, and no more as they f
   var made: Tallies? = none
   asked = sim.bytes_allocated(() => made = Tallies(schema, BinLimit(bins)))
 
-  // A quarter is for the allocator's rounding, which test/memory.stet measures.
-  spare = tallies_bytes(schema, BinLimit(bins)) - asked * 5 / 4
+  // Each count in a row takes 2 bytes for now, but is charged for 8. A quarter more is for the
+  // allocator's rounding, which test/memory.stet measures. A full page of 128 is never rounded, so
+  // its quarter pays for its header.
+  tables = [(bins + 1) * label_count, categories * label_count]
+  at_widest = asked + tables.sum(counts => 6 * counts - 32 * ((counts - 1) / 128))
+  expect asked <= at_widest
+  spare = tallies_bytes(schema, BinLimit(bins)) - at_widest * 5 / 4
   expect 0 <= spare < 400
 
   edit tallies = made else panic("the tallies were made")
@@ -122,10 +127,11 @@ test "tallies that are given a category are those that had it from the start" {
 }
 
 test "a category asks for just its row, and is charged as if it had been declared" {
-  (count, label_count) = (each(1, 2, 300), each(1, 3, 40))
+  (count, label_count) = (each(1, 2, 126, 300), each(1, 3, 40))
   var tallies = Tallies(shops(count, label_count), 4)
   for added in 1..=5 {
-    expect sim.bytes_allocated(() => tallies.add_category(1)) == 8 * label_count
+    // A row that starts a page needs its header too, and no list takes less than 16 bytes.
+    expect sim.bytes_allocated(() => tallies.add_category(1)) <= 2 * label_count + 32 + 16
     expect tallies_bytes(shops(count, label_count), 4, more_categories: added)
       == tallies_bytes(shops(count + added, label_count), 4)
   }

@@ -12,4 +12,4 @@ tmp/shops 32
 tmp/shops 2
 
 stet build test/additions/drawn.stet -o tmp/drawn
-for seed in $(seq 40); do tmp/drawn "$seed"; done
+for seed in $(seq 40) busy; do tmp/drawn "$seed"; done

@@ -45,8 +45,8 @@ fn measured_tree(kinds: [Kind], label_count: Size, bins: BinLimit) -> Tree {
   what = "{label_count} labels and {bins} bins took {taken} bytes of a budget of {budget}"
   Console.print(what)
 
-  // Tiny tallies are charged more than they take, since they're mostly the allowance for headers.
-  if taken > budget or taken < budget / 2 { fail Broken { what } }
+  // A count is charged 10 bytes, and these take 2.
+  if taken > budget or taken < budget / 5 { fail Broken { what } }
   tree
 }
 

@@ -240,3 +240,18 @@ test "a full save adds no more than the active leaves are charged for" {
   tree = noisy(each(0..8), each(1, 3, 100), each(2, 32))
   expect tree.save().size - tree.save_light().size <= tree.active_leaves() * tree.leaf_bytes
 }
+
+test "counts of more than 16 bits are saved, restored and split exactly" {
+  var tree = sailing(Options { check_every: 150_000 })
+  for _ in 0..70_000 { _ = tree.learn([:number(5.0), :category("clear")], "sail") }
+  save = tree.save()
+  tree = Tree.restore(save)
+  expect tree.save() == save
+
+  tree.add_category("sky", "fog")
+  for _ in 0..80_000 { _ = tree.learn([:number(5.0), :category("fog")], "stay") }
+  expect printed_rules(tree) == [
+    "if sky is clear then sail (70,000 of 70,000)",
+    "if sky is not clear then stay (80,000 of 80,000)",
+  ]
+}

@@ -1,5 +1,5 @@
 // Whatever its fields, a tree that fills its budget stays within it as categories are added. The
-// argument is the seed that draws the tree.
+// argument is the seed that draws the tree, or "busy" for a small one whose counts are large.
 
 import hoeffding { BinLimit, Field, Options, Tree, Value }
 import random
@@ -27,6 +27,8 @@ fn draw_plan(edit rng: random.Rng) -> Plan {
   }
 }
 
+const busy_plan = Plan { numbers: 1, triples: 0, shops: 1, labels: 2, bins: 32, leaves: 300 }
+
 fn names(count: Size) -> List<Text> { List.filled_by(count, n => "{n}") }
 
 fn new_tree(plan: Plan) -> Tree {
@@ -36,28 +38,40 @@ fn new_tree(plan: Plan) -> Tree {
   Tree(fields, names(plan.labels), Options { bins: plan.bins, check_every: 2, tie_limit: 100.0 })
 }
 
-fn learn_noise(edit tree: Tree, edit rng: random.Rng, labels: Size) {
+fn learn_noise(edit tree: Tree, edit rng: random.Rng, labels: Size) -> ignorable List<Value> {
   values = tree.fields().map(field => match field.kind {
     :numeric => Value.number(rng.float())
     :categorical(categories) => Value.category(categories[rng.below(categories.size)])
   })
 
   _ = tree.learn(values, "{rng.below(labels)}")
+  values
 }
 
 fn main() {
-  seed = Env.args().first()?.to_int() else fail Broken { what: "usage: drawn SEED" }
-  var rng = random.new(seed)
-  plan = draw_plan(edit rng)
+  [argument] = Env.args() else fail Broken { what: "usage: drawn SEED|busy" }
+  is_busy = argument == "busy"
+  var rng = random.new(if is_busy { 0 } else { argument.to_int() else panic("a seed is a number") })
+  plan = if is_busy { busy_plan } else { draw_plan(edit rng) }
   var tree = new_tree(plan)
   first_charge = tree.leaf_bytes
   budget = min(plan.leaves * first_charge, 32 << 20)
 
   // The nodes are grown first, with hardly any tallies, so that they aren't measured.
   tree.set_max_tally_bytes(first_charge)
-  while tree.leaf_count() <= budget / first_charge { learn_noise(edit tree, edit rng, plan.labels) }
+  var splitters = List<List<Value>>()  // The examples that prompted a split.
+  while tree.leaf_count() <= budget / first_charge {
+    values = learn_noise(edit tree, edit rng, plan.labels)
+    if tree.leaf_count() > splitters.size + 1 { splitters.push(values) }
+  }
+
   before = resident_bytes()
   tree.set_max_tally_bytes(budget)
+  if is_busy {
+    for values in splitters {
+      for _ in 0..=65_536 { _ = tree.learn(values, "0") }
+    }
+  }
 
   // The categories go to the last few fields in turn, until most of the leaves have had to go.
   growing = 1 + rng.below(plan.triples + 1)
