@@ -1,0 +1,59 @@
+// Sorts payments from 5,000 shops into 200 kinds, which has to be quick and to give the same saves.
+
+import hoeffding { Field, Tree }
+import runtime
+
+data Broken { what: Text }
+
+fn check(holds: Bool, what: Str) {
+  if not holds { fail Broken { what } }
+}
+
+// Other scripts run beside this one, so it goes by its own time on the processor.
+fn cpu_time() -> Duration {
+  micros = runtime.read(:cpu_micros) else panic("a native program knows its time")
+  1us * micros
+}
+
+fn new_tree(shops: Size, labels: Size) -> Tree {
+  Tree(
+    [Field.categorical("shop", List.filled_by(shops, n => "s{n}"))],
+    List.filled_by(labels, n => "k{n}"),
+  )
+}
+
+// A save ends with the CRC-32 of all that comes before. These are from the first version.
+fn check_tree(tree: Tree, counts: (Size, Size, Size), save_size: Size, save_crc: u32) {
+  found = (tree.correct, tree.node_count(), tree.active_leaves())
+  check(found == counts, "correct, nodes and active leaves are {found}")
+  save = tree.save()
+  check(save.size == save_size and save.le32(save.size - 4) == save_crc, "the save has changed")
+}
+
+fn shops_in_turn() {
+  var tree = new_tree(5000, 200)
+  start = cpu_time()
+  for n in 0..100_000 { _ = tree.learn([:category("s{n % 5000}")], "k{n % 200}") }
+  taken = cpu_time() - start
+  check(taken < 1.6s, "100,000 examples took {taken}")
+  check_tree(tree, (499, 1, 1), 8_069_612, 0xe26e_013a)
+
+  for n in 100_000..1_000_000 { _ = tree.learn([:category("s{n % 5000}")], "k{n % 200}") }
+  check_tree(tree, (3259, 11, 3), 24_081_300, 0x5c9d_6e79)
+}
+
+fn busy_shops_and_wrong_labels() {
+  var tree = new_tree(5000, 200)
+  for n in 0..100_000 {
+    shop = if n % 2 == 1 { n % 7 } else { n / 2 % 5000 }
+    label = if n % 11 == 0 { n / 11 % 200 } else { shop % 200 }
+    _ = tree.learn([:category("s{shop}")], "k{label}")
+  }
+
+  check_tree(tree, (38_652, 15, 3), 24_084_676, 0x10f9_709b)
+}
+
+fn main() {
+  busy_shops_and_wrong_labels()
+  shops_in_turn()
+}
