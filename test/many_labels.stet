@@ -1,6 +1,8 @@
-// Sorts payments from 5,000 shops into 200 kinds, which has to be quick and to give the same saves.
+// Sorts payments from thousands of shops into many kinds, which has to be quick and to give the
+// same saves.
 
 import hoeffding { Field, Tree }
+import random
 import runtime
 
 data Broken { what: Text }
@@ -53,7 +55,38 @@ fn busy_shops_and_wrong_labels() {
   check_tree(tree, (38_652, 15, 3), 24_084_676, 0x10f9_709b)
 }
 
+// The best of three times, for a stream in which this share of the labels are random.
+fn time_to_learn(shops: Size, labels: Size, noise: F64) -> Duration {
+  var best = 1h
+  for _ in 0..3 {
+    var tree = new_tree(shops, labels), rng = random.new(1)
+    start = cpu_time()
+    for _ in 0..10_000 {
+      shop = rng.below(shops)
+      label = if rng.chance(noise) { rng.below(labels) } else { shop % labels }
+      _ = tree.learn([:category("s{shop}")], "k{label}")
+    }
+
+    best = min(best, cpu_time() - start)
+  }
+
+  best
+}
+
+// Most shops have had few of the labels, and the others should cost next to nothing. So on any
+// machine, n labels take less than n / 8 times as long as two.
+fn unseen_labels_are_cheap() {
+  var rng = random.new(1)
+  for _ in 0..12 {
+    (shops, labels, noise) = (2000 + rng.below(8000), 50 + rng.below(250), rng.float())
+    (few, many) = (time_to_learn(shops, 2, noise), time_to_learn(shops, labels, noise))
+    what = "with {shops} shops, {labels} labels took {many}, and 2 took {few}"
+    check(many < few * labels / 8, what)
+  }
+}
+
 fn main() {
+  unseen_labels_are_cheap()
   busy_shops_and_wrong_labels()
   shops_in_turn()
 }
