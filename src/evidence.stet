@@ -1,5 +1,7 @@
 // The statistics that say when a leaf has seen enough to split.
 
+import hint
+
 pub type Probability = F64 where 0.0 < it < 1.0
 pub type Bits = F64 where it.is_finite() and it >= 0.0
 
@@ -32,13 +34,15 @@ pub fn information_gain(all: [Size], yes: [Size]) -> Gain? {
 
   claim (result is none) == (yes.sum() == 0 or yes.sum() == all.sum())
 
-  size = all.sum()
   yes_size = yes.sum()
-  if yes_size == 0 or yes_size == size { return none }
+  if yes_size == 0 { return none }
+  size = all.sum()
+  if yes_size == size { return none }
 
   // n examples whose labels have counts c take n log n - Σ c log c bits to label.
   var saved = n_log_n(size) - (n_log_n(yes_size) + n_log_n(size - yes_size))
   for label, count in all {
+    if yes[label] == 0 { continue }  // Its term is exactly 0.
     saved -= n_log_n(count) - (n_log_n(yes[label]) + n_log_n(count - yes[label]))
   }
 
@@ -46,5 +50,7 @@ pub fn information_gain(all: [Size], yes: [Size]) -> Gain? {
 }
 
 fn n_log_n(n: Size) -> F64 {
+  hint.no_inline()  // Or a loop that calls it is vectorized, and works out the logarithms it skips.
+
   if n == 0 { 0.0 } else { F64(n) * F64(n).log2() }
 }

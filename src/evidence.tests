@@ -61,3 +61,24 @@ test "Hoeffding's inequality turns the bound back into the doubt" {
   margin = bound(examples, labels, Probability(doubt)) / F64(labels).log2()
   expect ((-2.0 * F64(examples) * margin * margin).exp() / doubt - 1.0).abs() < 1e-9
 }
+
+fn plain_n_log_n(n: Size) -> F64 {
+  if n == 0 { 0.0 } else { F64(n) * F64(n).log2() }
+}
+
+// A last bit could decide a split, and so change a saved tree.
+test "a gain has the very bits that working out every label's term gives" (seed: u8) {
+  (labels, most) = (each(2, 5, 200), each(2, 1000, 5000, 1 << 40))
+  var rng = random.new(seed)
+  yes = List.filled_by(labels, _ => Size(if rng.chance(0.7) { 0 } else { rng.below(most) }))
+  all = yes.map(count => Size(count + rng.below(most)))
+  gain = information_gain(all, yes) else return
+
+  (size, yes_size) = (all.sum(), yes.sum())
+  var saved = plain_n_log_n(size) - (plain_n_log_n(yes_size) + plain_n_log_n(size - yes_size))
+  for label, count in all {
+    saved -= plain_n_log_n(count) - (plain_n_log_n(yes[label]) + plain_n_log_n(count - yes[label]))
+  }
+
+  expect gain.bits() == (saved / F64(size)).bits()
+}
