@@ -40,6 +40,7 @@ fn Tallies.gains_about(self, field: Size) -> List<Gain?> {
   claim @has_gains(field, result)
 
   var gains = List<Gain?>(), yes = zeros(@counts.size)
+  gains.reserve_exact(@fields[field].test_count())
   for at in 0..@fields[field].test_count() {
     invariant if @fields[field] is :numeric(histogram) { histogram.counts_bins(at, yes) }
     invariant gains.size == at

@@ -49,7 +49,12 @@ pub fn information_gain(all: [Size], yes: [Size]) -> Gain? {
   saved / F64(size)
 }
 
-fn n_log_n(n: Size) -> F64 {
+// Most counts are small, and looking one up is much quicker than a logarithm.
+const small_n_log_n: List<F64> = List.filled_by(2048, n => work_out_n_log_n(n))
+
+fn n_log_n(n: Size) -> F64 { small_n_log_n.get(n) else work_out_n_log_n(n) }
+
+fn work_out_n_log_n(n: Size) -> F64 {
   hint.no_inline()  // Or a loop that calls it is vectorized, and works out the logarithms it skips.
 
   if n == 0 { 0.0 } else { F64(n) * F64(n).log2() }

@@ -66,6 +66,10 @@ fn plain_n_log_n(n: Size) -> F64 {
   if n == 0 { 0.0 } else { F64(n) * F64(n).log2() }
 }
 
+test "the table has the bits that working out each entry gives, and so does what's beyond it" {
+  for n in 0..small_n_log_n.size + 2 { expect n_log_n(n).bits() == plain_n_log_n(n).bits() }
+}
+
 // A last bit could decide a split, and so change a saved tree.
 test "a gain has the very bits that working out every label's term gives" (seed: u8) {
   (labels, most) = (each(2, 5, 200), each(2, 1000, 5000, 1 << 40))

@@ -206,7 +206,16 @@ pub fn Schema.read(self, values: [Value]) -> List<Reading> fails BadExample {
   }
 
   if values.size != @fields.size { fail :wrong_size(@fields.size, values.size) }
-  List.filled_by(values.size, at => @read_value(at, values[at]))
+  var readings = List<Reading>()
+  readings.reserve_exact(values.size)
+  for at, value in values {
+    invariant readings.size == at
+      and every done, reading in readings { identical(reading, @read_value(done, values[done])) }
+
+    readings.push(@read_value(at, value))
+  }
+
+  readings
 }
 
 fn Schema.read_value(self, at: Size, value: Value) -> Reading fails BadExample {
