@@ -7,9 +7,9 @@ if [ ! -r /proc/self/status ]; then
   exit 0
 fi
 
-stet build test/additions/shops.stet -o tmp/shops
+stet build bench/additions/shops.stet -o tmp/shops
 tmp/shops 32
 tmp/shops 2
 
-stet build test/additions/drawn.stet -o tmp/drawn
+stet build bench/additions/drawn.stet -o tmp/drawn
 for seed in $(seq 40) busy; do tmp/drawn "$seed"; done
