@@ -1,12 +1,7 @@
 # Notes
 
 ## Open questions about the spec
-- **What should give way when an added category doesn't fit the memory budget?** It makes every leaf's
-  tallies larger. The ticket says that no evidence is lost and lists three refusals, but rule 6 outranks
-  it. So if the active leaves no longer all fit, the least promising are suspended, and lose their
-  evidence. If not even one would fit, the addition is refused with `BudgetTooSmall`, as declaring it
-  would have been. The other ways are to raise the budget unasked, or to refuse whenever a leaf would
-  be suspended, which for a tree that's short of memory is often.
+None.
 
 ## Rules that must always hold
 1. A leaf never splits while all its examples share a label.
@@ -29,7 +24,9 @@
 13. The same calls give the same bytes on any machine, and every later version reads today's saves.
 14. Adding a category changes no prediction for an example that was accepted before.
 15. An addition that's refused changes nothing.
-16. A program that adds the package can be released, whichever calls it makes.
+16. An addition suspends the least promising active leaves if they no longer all fit. It's refused if
+    the budget wouldn't hold one leaf, even in a tree that's full.
+17. A program that adds the package can be released, whichever calls it makes.
 
 ## Other rules that a user would notice
 - The first example can't be predicted, and counts as a miss in the accuracy.

@@ -112,7 +112,7 @@ memory stays within the budget during and after an addition.
 | `BadCategory.unknown_field` | There's no such field. |
 | `BadCategory.numeric_field` | The field is numeric. |
 | `BadCategory.repeated_category` | The field already has that category. |
-| `BudgetTooSmall` | The budget would have no room for even one leaf's tallies. |
+| `BudgetTooSmall` | The budget would have no room for even one leaf's tallies, even if the tree is full and has none. |
 
 ## Saving and resuming
 Each run of this program carries on from where the last one stopped. It's demo/resume.stet. It uses a

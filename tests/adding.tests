@@ -145,3 +145,11 @@ test "a leaf is suspended only if the larger tallies don't all fit the budget" {
   expect tree.active_leaves() == active and tree.correct == 18_492
   expect Tree.restore(tree.save()).save() == tree.save()
 }
+
+test "a full tree with no room for one larger leaf refuses it too" {
+  options = Options { max_nodes: 1, max_tally_bytes: 360 }
+  var tree = Tree([Field.categorical("shop", ["north"])], ["a", "b"], options)
+  save = tree.save()
+  expect tree.add_category("shop", "east") fails BudgetTooSmall { needed_bytes: 380 }
+  expect tree.save() == save
+}
