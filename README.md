@@ -81,8 +81,19 @@ a split or forgets, so it suits a stream whose pattern doesn't change.
 Leave room for many leaves' tallies if you can. With room for very few, learning can stall, above all
 if `tie_limit` is 0.
 
-bench/main.stet times a stream with ten fields. Ten million examples took 20 s on one core, in 22 MB.
-Each split ranks all the leaves, so a tree that's far beyond the default `max_nodes` learns more slowly.
+bench/main.stet times a stream with ten fields. Ten million examples took 10 s on one core, in 18 MB.
+A million took 4 s with 5,000 categories and 200 labels. Each split ranks all the leaves, so a tree
+that's far beyond the default `max_nodes` learns more slowly.
+
+## Limits
+- A timestamp that's declared first can win every tie and stop all learning, so declare it last or
+  leave it out.
+- Noise can fill the node budget for good, and a full tree never learns to tell an added category
+  apart, so start with a lower `tie_limit` or a larger `max_nodes`, or make a new tree once it's full.
+- A categorical field that decides among many labels is learned very slowly, one category at a time, so
+  raise `tie_limit`, as to 0.5, though noise then fills the tree sooner.
+- When memory is short, a category whose examples come in one burst may never be learned, so raise the
+  memory budget or mix its examples in with the others.
 
 ## Adding a category
 After the loop in the first example:
@@ -261,6 +272,7 @@ These hold for every call that returns. That no call panics is only tested, exce
   counts take less than they're charged, which leaves room for the memory that the allocator keeps.
   Only one of the trees that are measured has counts above 65,535, and none has counts in the billions.
 - That the rules agree with the predictions, and that a printed rule reads back exactly.
+- That many categories and labels are quick to learn. test/many_labels.stet times them.
 - That a program which adds the package can be released. Scripts in test/ release the examples above,
   and a program that makes every call. slow/release_each_call.sh releases one for each call alone.
 - Which declarations are refused, and which reason a refusal gives.
