@@ -52,6 +52,7 @@ pub inline fn CountList.copy_to(self, start: Int, edit counts: [Size]) {
 
   var done = 0
   loop {
+    // The counts before `done` are copied, and each pass takes what one page has of the rest.
     invariant 0 <= done <= counts.size and every at in 0..done { counts[at] == @count(start + at) }
     decreases counts.size - done
 

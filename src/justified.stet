@@ -141,6 +141,8 @@ proof fn Tallies.winner_wins(
   }
 
   prove every gain: F64 { @is_among_the_best(gain) == is_equal_to_best(gain, gains) }
+
+  // So the first of the best among the gains is the first among the questions.
   prove @has_no_equal_before(question)
 }
 
