@@ -1,7 +1,5 @@
 // The statistics that say when a leaf has seen enough to split.
 
-import hint
-
 pub type Probability = F64 where 0.0 < it < 1.0
 pub type Bits = F64 where it.is_finite() and it >= 0.0
 
@@ -41,9 +39,16 @@ pub fn information_gain(all: [Size], yes: [Size]) -> Gain? {
 
   // n examples whose labels have counts c take n log n - Σ c log c bits to label.
   var saved = n_log_n(size) - (n_log_n(yes_size) + n_log_n(size - yes_size))
-  for label, count in all {
-    if yes[label] == 0 { continue }  // Its term is exactly 0.
-    saved -= n_log_n(count) - (n_log_n(yes[label]) + n_log_n(count - yes[label]))
+
+  // A label with no yes has a term of exactly 0. A `for` that skipped those would be vectorized,
+  // and would work out their logarithms anyway.
+  var next = 0
+  while yes[next..].find_where(count => count > 0) is some(skipped) {
+    decreases yes.size - next
+
+    label = next + skipped
+    saved -= n_log_n(all[label]) - (n_log_n(yes[label]) + n_log_n(all[label] - yes[label]))
+    next = label + 1
   }
 
   saved / F64(size)
@@ -55,7 +60,5 @@ const small_n_log_n: List<F64> = List.filled_by(2048, n => work_out_n_log_n(n))
 fn n_log_n(n: Size) -> F64 { small_n_log_n.get(n) else work_out_n_log_n(n) }
 
 fn work_out_n_log_n(n: Size) -> F64 {
-  hint.no_inline()  // Or a loop that calls it is vectorized, and works out the logarithms it skips.
-
   if n == 0 { 0.0 } else { F64(n) * F64(n).log2() }
 }
