@@ -39,12 +39,11 @@ fn Tallies.gains_about(self, field: Size) -> List<Gain?> {
   claim result.size == @fields[field].test_count()
   claim @has_gains(field, result)
 
-  var gains = List<Gain?>(), yes = zeros(@counts.size)
-  gains.reserve_exact(@fields[field].test_count())
-  for at in 0..@fields[field].test_count() {
+  var gains = List<Gain?>.filled(@fields[field].test_count(), none), yes = zeros(@counts.size)
+  for at in 0..gains.size {
     invariant if @fields[field] is :numeric(histogram) { histogram.counts_bins(at, yes) }
-    invariant gains.size == at
-      and every done, gain in gains { identical(gain, @gain_at(field, done)) }
+    invariant gains.size == @fields[field].test_count()
+      and every done in 0..at { identical(gains[done], @gain_at(field, done)) }
 
     @fields[field].count_next(at, edit yes)
     prove match @fields[field] {
@@ -53,7 +52,7 @@ fn Tallies.gains_about(self, field: Size) -> List<Gain?> {
       :categorical(_) => yes == @passing(Question { field, test: :equals(at) })
     }
 
-    gains.push(information_gain(@counts, yes))
+    gains[at] = information_gain(@counts, yes)
   }
 
   gains

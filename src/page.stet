@@ -53,11 +53,7 @@ pub inline fn Page.get(self, at: Int) -> Size {
 pub inline fn Page.copy_to(self, start: Int, edit counts: [Size]) {
   claim every at, count in counts { count == @count(start + at) }
 
-  if self is :short(cells) {
-    for at, cell in cells[start..][..counts.size] { counts[at] = cell }  // This loop is vectorized.
-  } else {
-    for at in 0..counts.size { counts[at] = @get(start + at) }
-  }
+  for at in 0..counts.size { counts[at] = @get(start + at) }
 }
 
 pub inline fn Page.add(edit self, at: Int, more: Int) {
