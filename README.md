@@ -272,7 +272,7 @@ These hold for every call that returns. That no call panics is only tested, exce
   counts take less than they're charged, which leaves room for the memory that the allocator keeps.
   Only one of the trees that are measured has counts above 65,535, and none has counts in the billions.
 - That the rules agree with the predictions, and that a printed rule reads back exactly.
-- That many categories and labels are quick to learn. test/many_labels.stet times them.
+- That many categories and labels are quick to learn. test/many_labels.sh times them.
 - That a program which adds the package can be released. Scripts in test/ release the examples above,
   and a program that makes every call. slow/release_each_call.sh releases one for each call alone.
 - Which declarations are refused, and which reason a refusal gives.

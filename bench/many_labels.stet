@@ -55,22 +55,17 @@ fn busy_shops_and_wrong_labels() {
   check_tree(tree, (38_652, 15, 3), 24_084_676, 0x10f9_709b)
 }
 
-// The best of three times, for a stream in which this share of the labels are random.
+// `noise` is the share of the labels that are random.
 fn time_to_learn(shops: Size, labels: Size, noise: F64) -> Duration {
-  var best = 1h
-  for _ in 0..3 {
-    var tree = new_tree(shops, labels), rng = random.new(1)
-    start = cpu_time()
-    for _ in 0..10_000 {
-      shop = rng.below(shops)
-      label = if rng.chance(noise) { rng.below(labels) } else { shop % labels }
-      _ = tree.learn([:category("s{shop}")], "k{label}")
-    }
-
-    best = min(best, cpu_time() - start)
+  var tree = new_tree(shops, labels), rng = random.new(1)
+  start = cpu_time()
+  for _ in 0..10_000 {
+    shop = rng.below(shops)
+    label = if rng.chance(noise) { rng.below(labels) } else { shop % labels }
+    _ = tree.learn([:category("s{shop}")], "k{label}")
   }
 
-  best
+  cpu_time() - start
 }
 
 // Most shops have had few of the labels, and the others should cost next to nothing. So on any
@@ -79,7 +74,14 @@ fn unseen_labels_are_cheap() {
   var rng = random.new(1)
   for _ in 0..12 {
     (shops, labels, noise) = (2000 + rng.below(8000), 50 + rng.below(250), rng.float())
-    (few, many) = (time_to_learn(shops, 2, noise), time_to_learn(shops, labels, noise))
+
+    // They take turns, so that a busy spell on the machine slows both.
+    var few = 1h, many = 1h
+    for _ in 0..5 {
+      few = min(few, time_to_learn(shops, 2, noise))
+      many = min(many, time_to_learn(shops, labels, noise))
+    }
+
     what = "with {shops} shops, {labels} labels took {many}, and 2 took {few}"
     check(many < few * labels / 8, what)
   }
