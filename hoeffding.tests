@@ -1,6 +1,6 @@
 import random
 
-import ./tests/audit { Ask, Audit, Example, PlainLeaf }
+import ./tests/helpers/plain_tree { Ask, Audit, Example, PlainLeaf }
 
 fn sailing(options: Options = Options {}) -> Tree {
   Tree(

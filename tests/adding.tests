@@ -2,7 +2,7 @@
 
 import hoeffding { BadCategory, BudgetTooSmall, Field, Options, Prediction, Tree, Value }
 
-import ./streams { printed_rules, sail_in_fog_until, sail_until, sailing, sailing_with_fog }
+import ./helpers/streams { printed_rules, sail_in_fog_until, sail_until, sailing, sailing_with_fog }
 
 const foggy_day: List<Value> = [:number(5.0), :category("fog")]
 

@@ -4,7 +4,7 @@
 import codec
 import hoeffding { Options, Tree }
 
-import ./streams { printed_rules, sail_in_fog_until, sail_until, sailing }
+import ./helpers/streams { printed_rules, sail_in_fog_until, sail_until, sailing }
 
 const full = """
   SG9lZlRyZWUBAAAAAAAAAIwEAAAAAAAAAgAAAAAAAAAEAAAAAAAAAHdpbmQAAAAAAAAAAAMAAAAAAAAAc2t5AgAAAAAAAAAF

@@ -4,7 +4,7 @@ import hoeffding { BadSave, BudgetTooSmall, Field, Options, Prediction, Tree }
 import random
 import sim
 
-import ./streams { printed_rules, sail_until, sailing }
+import ./helpers/streams { printed_rules, sail_until, sailing }
 
 fn either_save(tree: Tree, is_full: Bool) -> List<u8> {
   if is_full { tree.save() } else { tree.save_light() }

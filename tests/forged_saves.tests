@@ -2,7 +2,7 @@
 
 import hoeffding { BudgetTooSmall, Field, Options, Tree }
 
-import ./forgery { ForgedLeaf, ForgedTallies, Forgery, category, cut, leaf }
+import ./helpers/save_writer { ForgedLeaf, ForgedTallies, Forgery, category, cut, leaf }
 
 // It has split at 5, and its first leaf has had four examples since.
 fn just_split() -> Tree {

@@ -4,7 +4,7 @@
 import hoeffding { BadSave, BudgetTooSmall, Field, Limit, Options, Tree, Value }
 import random
 
-import ./forgery { bits, resealed }
+import ./helpers/save_writer { bits, resealed }
 
 // Every name is a word long, so that all of a save's words are in line.
 const skies: List<Text> = ["sunshine", "overcast", "drizzles", "blizzard"]

@@ -37,7 +37,7 @@ fn ForgedTallies.bytes(self) -> List<u8> {
   words([@leaf, @since, tallies.size]) + tallies
 }
 
-// The defaults are the tree that `just_split` gives, in forged.tests.
+// The defaults are the tree that `just_split` gives, in tests/forged_saves.tests.
 pub data Forgery {
   format: Int = 1,
   fields: List<(Text, List<Text>)> = [("x", []), ("sky", ["sun", "fog", "rain"])],
