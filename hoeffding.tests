@@ -1,9 +1,14 @@
 import random
 
+import ./tests/helpers/extremes { Finite, draw_extreme_options, with_extremes }
+import ./tests/helpers/streams { day, sailing }
+
 // Whether each leaf is active, by its number.
 pub fn activity(tree: Tree) -> List<Bool> { tree.leaves.map(leaf => leaf.is_active()) }
 
 pub fn tallied_by_leaf(tree: Tree) -> List<Int> { tree.leaves.map(leaf => Int(leaf.tallied)) }
+
+pub fn total_votes(tree: Tree) -> Int { tree.leaves.sum(leaf => leaf.votes.sum()) }
 
 pub fn place_of(tree: Tree, values: [Value]) -> Place fails BadExample {
   tree.shape.find(tree.schema.read(values))
@@ -19,16 +24,6 @@ pub fn question_at(tree: Tree, node: Size) -> (Size, F64) {
 }
 
 const grades: List<Text> = ["a", "b", "c"]
-
-fn sailing(options: Options = Options {}) -> Tree {
-  Tree(
-    [Field.numeric("wind"), Field.categorical("sky", ["clear", "rain"])],
-    ["sail", "stay"],
-    options,
-  )
-}
-
-fn day(wind: F64, sky: Str) -> List<Value> { [:number(wind), :category(sky)] }
 
 test "a new tree has no prediction and no accuracy" {
   tree = sailing()
@@ -404,111 +399,6 @@ test "a memory budget with no room for one leaf is refused" {
   expect sailing(Options { bins: 1 << 56 }) fails BudgetTooSmall { .. }
 }
 
-fn meets(condition: Condition, wind: F64, sky: Str) -> Bool {
-  expect condition.field
-    == if condition.limit is :exactly(_) | :none_of(_) { "sky" } else { "wind" }
-  match condition.limit {
-    :at_most(high) => wind <= high
-    :above(low) => wind > low
-    :between(low, high) => low < wind <= high
-    :exactly(category) => sky == category
-    :none_of(categories) => not categories.has(sky)
-  }
-}
-
-test "every example meets exactly one rule, which agrees with the prediction" {
-  skies: List<Text> = ["clear", "fog", "rain", "hail", "snow"]
-  fields: List<Field> = [Field.numeric("wind"), Field.categorical("sky", skies)]
-  var tree = Tree(fields, grades, Options { check_every: 10, tie_limit: 100.0 })
-  var rng = random.new(each(0..20))
-  for _ in 0..600 {
-    _ = tree.learn(day(F64(rng.below(20)), skies[rng.below(5)]), grades[rng.below(3)])
-  }
-
-  // Steps of a half land on the thresholds too.
-  learned = tree.rules()
-  expect learned.size > 10
-  for halves in -2..42 {
-    wind = F64(halves) / 2.0
-    for sky in skies {
-      met = learned.filter(rule => rule.conditions.all(condition => meets(condition, wind, sky)))
-      expect met.size == 1 and tree.predict(day(wind, sky))?.label == met[0].prediction.label
-    }
-  }
-}
-
-fn allows(limit: Limit, value: Value) -> Bool {
-  match value {
-    :number(number) => meets(Condition { field: "wind", limit }, number, "")
-    :category(name) => meets(Condition { field: "sky", limit }, 0.0, name)
-  }
-}
-
-test "the rules agree with the predictions when several fields are of each kind" {
-  shades: List<Text> = ["red", "green", "blue", "gray"]
-  names: List<Text> = ["x", "top", "y", "side"]
-  fields: List<Field> = [
-    Field.numeric("x"),
-    Field.categorical("top", shades),
-    Field.numeric("y"),
-    Field.categorical("side", shades),
-  ]
-  var tree = Tree(fields, grades, Options { check_every: 20, tie_limit: 100.0, bins: 3 })
-  var rng = random.new(each(0..10))
-  examples = List.filled_by(1500, _ => fields.map(field => match field.kind {
-    :numeric => Value.number(rng.normal())
-    :categorical(_) => Value.category(shades[rng.below(4)])
-  }))
-
-  for values in examples { _ = tree.learn(values, grades[rng.below(3)]) }
-
-  learned = tree.rules()
-  expect learned.size > 20
-  expect learned.sum(rule => rule.prediction.examples) == tree.leaves.sum(leaf => leaf.votes.sum())
-  for values in examples {
-    met = learned.filter(rule => rule.conditions.all(condition => {
-      names.find(condition.field) is some(at) and allows(condition.limit, values[at])
-    }))
-
-    expect met.size == 1 and tree.predict(values)?.label == met[0].prediction.label
-  }
-}
-
-type Finite = F64 where it.is_finite()
-
-test "the rules agree with the predictions for any numbers, at the edges of every option" (
-  drawn: List<Finite>,
-  seed: u32,
-) {
-  var rng = random.new(seed)
-  (huge, tiny) = (F64.max_value(), 0.0.nextafter(1.0))
-  winds = drawn.map(wind => F64(wind))
-    + [-huge, huge, huge.nextafter(0.0), -tiny, -0.0, 0.0, tiny, 1.0, 1.0.nextafter(2.0)]
-  var tree = sailing(Options {
-    doubt: [tiny, 0.5, 1.0.nextafter(0.0)][rng.below(3)],
-    tie_limit: [0.0, 1.0, huge][rng.below(3)],
-    check_every: rng.between(1, 3),
-    bins: [2, 3, 32][rng.below(3)],
-    max_nodes: [1, 8, 1 << 56][rng.below(3)],
-  })
-
-  for _ in 0..150 {
-    values = day(winds[rng.below(winds.size)], if rng.chance(0.5) { "clear" } else { "rain" })
-    _ = tree.learn(values, if rng.chance(0.5) { "sail" } else { "stay" })
-    if rng.chance(0.05) {
-      tree.set_max_tally_bytes([tree.leaf_bytes, 1 << 56][rng.below(2)])
-    }
-  }
-
-  learned = tree.rules()
-  for wind in winds {
-    for sky in ["clear", "rain"] {
-      met = learned.filter(rule => rule.conditions.all(condition => meets(condition, wind, sky)))
-      expect met.size == 1 and tree.predict(day(wind, sky))?.label == met[0].prediction.label
-    }
-  }
-}
-
 // All that a tree holds besides its tallies and when they began.
 fn Tree.suspended(self) -> Tree {
   var tree = copy self
@@ -526,17 +416,9 @@ test "a tree that's restored after every call answers as one that never is, at e
   seed: u32,
 ) {
   var rng = random.new(seed)
-  (huge, tiny) = (F64.max_value(), 0.0.nextafter(1.0))
-  winds = drawn.map(wind => F64(wind))
-    + [-huge, huge, huge.nextafter(0.0), -tiny, -0.0, 0.0, tiny, 1.0, 1.0.nextafter(2.0)]
-  var unsaved = sailing(Options {
-    doubt: [tiny, 0.5, 1.0.nextafter(0.0)][rng.below(3)],
-    tie_limit: [0.0, 1.0, huge][rng.below(3)],
-    check_every: [1, 2, 9, 1 << 56][rng.below(4)],
-    bins: [2, 3, 32][rng.below(3)],
-    max_nodes: [1, 8, 1 << 56][rng.below(3)],
-  })
-
+  winds = with_extremes(drawn)
+  check_every = [1, 2, 9, 1 << 56][rng.below(4)]
+  var unsaved = sailing(draw_extreme_options(edit rng, check_every))
   var tree = copy unsaved
   for _ in 0..60 {
     values = day(winds[rng.below(winds.size)], if rng.chance(0.5) { "clear" } else { "rain" })

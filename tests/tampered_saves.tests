@@ -1,10 +1,12 @@
 // Changes real saves at random, and puts their check for damage right. Each has to be refused, or
 // give a tree that keeps its rules as it goes on learning.
 
-import hoeffding { BadSave, BudgetTooSmall, Field, Limit, Options, Tree, Value }
+import hoeffding { Field, Options, Tree }
 import random
 
+import ./helpers/rule_matching { expect_rules_to_agree }
 import ./helpers/save_writer { bits, resealed }
+import ./helpers/streams { all_days }
 
 // Every name is a word long, so that all of a save's words are in line.
 const skies: List<Text> = ["sunshine", "overcast", "drizzles", "blizzard"]
@@ -19,30 +21,6 @@ fn learn_noise(edit tree: Tree, edit rng: random.Rng, examples: Int) {
     )
     expect tree.node_count() <= tree.options.max_nodes and tree.correct < tree.examples
     expect tree.active_leaves() * tree.leaf_bytes <= tree.options.max_tally_bytes
-  }
-}
-
-fn allows(limit: Limit, value: Value) -> Bool {
-  match limit {
-    :at_most(high) => value is :number(number) and number <= high
-    :above(low) => value is :number(number) and number > low
-    :between(low, high) => value is :number(number) and low < number <= high
-    :exactly(name) => value == :category(name)
-    :none_of(names) => value is :category(name) and not names.has(name)
-  }
-}
-
-fn expect_rules_to_agree(tree: Tree) {
-  rules = tree.rules()
-  for wind in -1..9 {
-    for sky in skies {
-      values: List<Value> = [:number(F64(wind)), :category(sky)]
-      met = rules.filter(rule => rule.conditions.all(condition => {
-        allows(condition.limit, values[Int(condition.field == "overhead")])
-      }))
-
-      expect met.size == 1 and tree.predict(values)?.label == met[0].prediction.label
-    }
   }
 }
 
@@ -79,7 +57,7 @@ test "a save that's been tampered with is refused, or gives a tree that keeps it
 
     accepted += 1
     learn_noise(edit tree, edit rng, 60)
-    expect_rules_to_agree(tree)
+    expect_rules_to_agree(tree, all_days(List.filled_by(10, n => F64(n - 1)), skies))
     expect Tree.restore(tree.save()).save() == tree.save()
   }
 

@@ -1,6 +1,6 @@
-// The trees and streams that the tests of saving and of adding a category share.
+// The trees and streams that several files of tests share.
 
-import hoeffding { Field, Options, Tree }
+import hoeffding { Field, Options, Tree, Value }
 
 pub fn sailing(options: Options = Options {}) -> Tree {
   Tree(
@@ -18,12 +18,19 @@ pub fn sailing_with_fog(options: Options = Options {}) -> Tree {
   )
 }
 
+pub fn day(wind: F64, sky: Str) -> List<Value> { [:number(wind), :category(sky)] }
+
+// Each of these winds under each of these skies.
+pub fn all_days(winds: [F64], skies: [Text]) -> List<List<Value>> {
+  winds.flat_map(wind => skies.map(sky => day(wind, sky)))
+}
+
 // Teaches the days of the README's stream, from where the tree is up to this one.
 pub fn sail_until(edit tree: Tree, end: Size) {
   for n in tree.examples..end {
     (wind, sky) = (n % 41, if n % 3 == 0 { "rain" } else { "clear" })
     label = if sky == "clear" and wind <= 25 { "sail" } else { "stay" }
-    _ = tree.learn([:number(F64(wind)), :category(sky)], label)
+    _ = tree.learn(day(F64(wind), sky), label)
   }
 }
 
@@ -32,7 +39,7 @@ pub fn sail_in_fog_until(edit tree: Tree, end: Size) {
   for n in tree.examples..end {
     (wind, sky) = (n % 41, ["rain", "clear", "fog"][n % 3])
     sails = (sky == "clear" and wind <= 25) or (sky == "fog" and wind <= 10)
-    _ = tree.learn([:number(F64(wind)), :category(sky)], if sails { "sail" } else { "stay" })
+    _ = tree.learn(day(F64(wind), sky), if sails { "sail" } else { "stay" })
   }
 }
 
