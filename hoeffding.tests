@@ -1,6 +1,10 @@
 import random
 
 import ./tests/helpers/extremes { Finite, draw_extreme_options, with_extremes }
+import ./tests/helpers/short_of_memory {
+  contested, for_batches, learn_batches_until, learn_rainy_day, nodes_at_the_end,
+  with_the_rainy_leaf_suspended,
+}
 import ./tests/helpers/streams { day, sailing }
 
 // Whether each leaf is active, by its number.
@@ -252,16 +256,12 @@ test "nor do a few, whenever they come" {
 }
 
 test "a suspended leaf that starts to make mistakes resumes at the next review" {
-  var tree = sailing(Options { max_tally_bytes: sailing().leaf_bytes })
-  for _ in 0..100 {
-    _ = tree.learn(day(5.0, "clear"), "sail")
-    _ = tree.learn(day(5.0, "rain"), "stay")
-  }
+  var tree = with_the_rainy_leaf_suspended()
 
   // The rainy leaf is suspended, so it can't split, however plainly the wind now matters.
   for n in 0..1000 {
     expect activity(tree) == [true, false]
-    _ = tree.learn(day(F64(n % 2), "rain"), if n % 2 == 0 { "sail" } else { "stay" })
+    learn_rainy_day(edit tree, n)
   }
 
   expect activity(tree) == [false, true] and tree.node_count() == 3
@@ -290,18 +290,9 @@ test "in a larger tree it waits for twice the node count, and does so again and 
   }
 }
 
-// Eight sites take turns to send a batch of examples each. Returns the accuracy at the end.
 fn accuracy_in_batches(batch: Int, room: Size) -> F64? {
-  sites = List.filled_by(8, n => "s{n}")
-  fields: List<Field> = [Field.categorical("site", sites), Field.numeric("x"), Field.numeric("z")]
-  var tree = Tree(fields, ["even", "odd", "fault"])
-  tree.set_max_tally_bytes(room * tree.leaf_bytes)
-  for n in 0..400_000 {
-    (site, x, z) = (n / batch % 8, 617 * n % 997, 419 * n % 1009)
-    label = if x + z > 1370 { "fault" } else if site % 2 == 0 { "even" } else { "odd" }
-    _ = tree.learn([:category(sites[site]), :number(F64(x)), :number(F64(z))], label)
-  }
-
+  var tree = for_batches(room)
+  learn_batches_until(edit tree, 400_000, batch)
   tree.accuracy()
 }
 
@@ -339,39 +330,19 @@ test "leaves of about equal promise all get to split, whatever the length of the
   expect sites.all(site => tree.predict([:category(site), :number(1.0)])?.label == "fault")
 }
 
-// The right leaf of a tree makes 20 mistakes and then the left one makes some, before the budget is
-// set to room for one. Only if the right leaf is then active can it split, and make five nodes.
-fn nodes_after_contest(first_room: Size, left_mistakes: Int) -> Size {
-  var tree = Tree([Field.categorical("side", ["left", "right"]), Field.numeric("x")], ["a", "b"])
-  tree.set_max_tally_bytes(first_room * tree.leaf_bytes)
-  for _ in 0..100 {
-    _ = tree.learn([:category("left"), :number(0.0)], "a")
-    _ = tree.learn([:category("right"), :number(0.0)], "b")
-  }
-
-  expect tree.node_count() == 3
-  for x in 1..=20 { _ = tree.learn([:category("right"), :number(F64(x))], "a") }
-  tree.set_max_tally_bytes(first_room * tree.leaf_bytes)
-  expect activity(tree) == [first_room == 2, true]
-
-  for x in 1..=left_mistakes { _ = tree.learn([:category("left"), :number(F64(x))], "b") }
+fn with_room_for_one(take tree: Tree) -> Tree {
   tree.set_max_tally_bytes(tree.leaf_bytes)
-  for _ in 0..100 {
-    _ = tree.learn([:category("right"), :number(0.0)], "b")
-    _ = tree.learn([:category("right"), :number(50.0)], "a")
-  }
-
-  tree.node_count()
+  tree
 }
 
 test "an active leaf stays against twice its promise, and gives way to more" {
-  expect nodes_after_contest(1, 40) == 5
-  expect nodes_after_contest(1, 41) == 3
+  expect nodes_at_the_end(with_room_for_one(contested(1, 40))) == 5
+  expect nodes_at_the_end(with_room_for_one(contested(1, 41))) == 3
 }
 
 test "when the budget shrinks, the less promising of two active leaves goes" {
-  expect nodes_after_contest(2, 21) == 3
-  expect nodes_after_contest(2, 19) == 5
+  expect nodes_at_the_end(with_room_for_one(contested(2, 21))) == 3
+  expect nodes_at_the_end(with_room_for_one(contested(2, 19))) == 5
 }
 
 test "the memory budget can be lowered and raised" {
@@ -440,32 +411,22 @@ test "a tree that's restored after every call answers as one that never is, at e
 }
 
 test "a restored tree reviews its leaves at the same example" {
-  var tree = sailing(Options { max_tally_bytes: sailing().leaf_bytes })
-  for _ in 0..100 {
-    _ = tree.learn(day(5.0, "clear"), "sail")
-    _ = tree.learn(day(5.0, "rain"), "stay")
-  }
-
+  var tree = with_the_rainy_leaf_suspended()
   for n in 0..1000 {
     tree = Tree.restore(tree.save())
     expect activity(tree) == [true, false]
-    _ = tree.learn(day(F64(n % 2), "rain"), if n % 2 == 0 { "sail" } else { "stay" })
+    learn_rainy_day(edit tree, n)
   }
 
   expect activity(tree) == [false, true]
 }
 
 test "adding a category prompts no review, and doesn't put one off" {
-  var tree = sailing(Options { max_tally_bytes: sailing().leaf_bytes + 100 })
-  for _ in 0..100 {
-    _ = tree.learn(day(5.0, "clear"), "sail")
-    _ = tree.learn(day(5.0, "rain"), "stay")
-  }
-
+  var tree = with_the_rainy_leaf_suspended(spare_bytes: 100)
   for n in 0..1000 {
     if n % 333 == 0 { tree.add_category("sky", "{n}") }
     expect activity(tree) == [true, false]
-    _ = tree.learn(day(F64(n % 2), "rain"), if n % 2 == 0 { "sail" } else { "stay" })
+    learn_rainy_day(edit tree, n)
   }
 
   expect activity(tree) == [false, true]

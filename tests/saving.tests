@@ -4,6 +4,7 @@ import hoeffding { BadSave, BudgetTooSmall, Field, Options, Prediction, Tree }
 import random
 import sim
 
+import ./helpers/short_of_memory { contested, for_batches, learn_batches_until, nodes_at_the_end }
 import ./helpers/streams { printed_rules, sail_until, sailing }
 
 fn either_save(tree: Tree, is_full: Bool) -> List<u8> {
@@ -26,19 +27,15 @@ test "a tree that's restored again and again ends as one that was never saved" {
   expect tree.labels() == ["sail", "stay"]
 }
 
-test "so does one that's short of memory, and whose examples come in batches" {
-  sites = List.filled_by(8, n => "s{n}")
-  fields: List<Field> = [Field.categorical("site", sites), Field.numeric("x"), Field.numeric("z")]
-  var tree = Tree(fields, ["even", "odd", "fault"])
-  tree.set_max_tally_bytes(4 * tree.leaf_bytes)
+test "restoring again and again changes nothing when memory is short and examples come in batches" {
+  var tree = for_batches(4)
   is_saved = each(true, false)
-  for n in 0..400_000 {
-    (site, x, z) = (n / 1000 % 8, 617 * n % 997, 419 * n % 1009)
-    label = if x + z > 1370 { "fault" } else if site % 2 == 0 { "even" } else { "odd" }
-    _ = tree.learn([:category(sites[site]), :number(F64(x)), :number(F64(z))], label)
-    if is_saved and tree.examples % 777 == 0 { tree = Tree.restore(tree.save()) }
+  for end in 777..400_000 by 777 {
+    learn_batches_until(edit tree, end, 1000)
+    if is_saved { tree = Tree.restore(tree.save()) }
   }
 
+  learn_batches_until(edit tree, 400_000, 1000)
   expect tree.correct == 361_282 and tree.node_count() == 79
   expect tree.save_light().size < 10_000
 }
@@ -147,31 +144,6 @@ test "a save that's cut short, added to or changed in any byte is refused" {
 
 test "other bytes aren't a saved tree" {
   expect Tree.restore(each("", "hello, this is not a tree")) fails :not_a_tree
-}
-
-// The right leaf of a tree has made 20 mistakes, and then the left one has made some.
-fn contested(room: Size, left_mistakes: Int) -> Tree {
-  var tree = Tree([Field.categorical("side", ["left", "right"]), Field.numeric("x")], ["a", "b"])
-  tree.set_max_tally_bytes(room * tree.leaf_bytes)
-  for _ in 0..100 {
-    _ = tree.learn([:category("left"), :number(0.0)], "a")
-    _ = tree.learn([:category("right"), :number(0.0)], "b")
-  }
-
-  for x in 1..=20 { _ = tree.learn([:category("right"), :number(F64(x))], "a") }
-  tree.set_max_tally_bytes(room * tree.leaf_bytes)
-  for x in 1..=left_mistakes { _ = tree.learn([:category("left"), :number(F64(x))], "b") }
-  tree
-}
-
-// Only if the right leaf is active can it split, and make five nodes.
-fn nodes_at_the_end(take tree: Tree) -> Size {
-  for _ in 0..100 {
-    _ = tree.learn([:category("right"), :number(0.0)], "b")
-    _ = tree.learn([:category("right"), :number(50.0)], "a")
-  }
-
-  tree.node_count()
 }
 
 test "restoring prompts no review, unless a budget is given" {
