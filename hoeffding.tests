@@ -1,6 +1,5 @@
 import random
 
-import ./tests/helpers/extremes { Finite, draw_extreme_options, with_extremes }
 import ./tests/helpers/short_of_memory {
   contested, for_batches, learn_batches_until, learn_rainy_day, nodes_at_the_end,
   with_the_rainy_leaf_suspended,
@@ -27,7 +26,21 @@ pub fn question_at(tree: Tree, node: Size) -> (Size, F64) {
   }
 }
 
-const grades: List<Text> = ["a", "b", "c"]
+pub fn are_equal_but_for_tallies(first: Tree, second: Tree) -> Bool {
+  first.suspended() == second.suspended()
+}
+
+// All that a tree holds besides its tallies and when they began.
+fn Tree.suspended(self) -> Tree {
+  var tree = copy self
+  for edit leaf in tree.leaves {
+    leaf.suspend()
+    leaf.activate(@schema, @options.bins, 0)
+    leaf.suspend()
+  }
+
+  tree
+}
 
 test "a new tree has no prediction and no accuracy" {
   tree = sailing()
@@ -368,102 +381,4 @@ test "a memory budget with no room for one leaf is refused" {
 
   expect tree == before
   expect sailing(Options { bins: 1 << 56 }) fails BudgetTooSmall { .. }
-}
-
-// All that a tree holds besides its tallies and when they began.
-fn Tree.suspended(self) -> Tree {
-  var tree = copy self
-  for edit leaf in tree.leaves {
-    leaf.suspend()
-    leaf.activate(@schema, @options.bins, 0)
-    leaf.suspend()
-  }
-
-  tree
-}
-
-test "a tree that's restored after every call answers as one that never is, at every edge" (
-  drawn: List<Finite>,
-  seed: u32,
-) {
-  var rng = random.new(seed)
-  winds = with_extremes(drawn)
-  check_every = [1, 2, 9, 1 << 56][rng.below(4)]
-  var unsaved = sailing(draw_extreme_options(edit rng, check_every))
-  var tree = copy unsaved
-  for _ in 0..60 {
-    values = day(winds[rng.below(winds.size)], if rng.chance(0.5) { "clear" } else { "rain" })
-    label = if rng.chance(0.5) { "sail" } else { "stay" }
-    expect Tree.restore(tree.save_light()).predict(values) == unsaved.predict(values)
-    expect tree.learn(values, label) == unsaved.learn(values, label)
-    if rng.chance(0.05) {
-      budget = [tree.leaf_bytes, 2 * tree.leaf_bytes, 1 << 56][rng.below(3)]
-      tree.set_max_tally_bytes(budget)
-      unsaved.set_max_tally_bytes(budget)
-    }
-
-    tree = Tree.restore(tree.save())
-    expect activity(tree) == activity(unsaved)
-  }
-
-  expect tree.suspended() == unsaved.suspended() and tree.save() == unsaved.save()
-  expect tree.rules() == unsaved.rules()
-}
-
-test "a restored tree reviews its leaves at the same example" {
-  var tree = with_the_rainy_leaf_suspended()
-  for n in 0..1000 {
-    tree = Tree.restore(tree.save())
-    expect activity(tree) == [true, false]
-    learn_rainy_day(edit tree, n)
-  }
-
-  expect activity(tree) == [false, true]
-}
-
-test "adding a category prompts no review, and doesn't put one off" {
-  var tree = with_the_rainy_leaf_suspended(spare_bytes: 100)
-  for n in 0..1000 {
-    if n % 333 == 0 { tree.add_category("sky", "{n}") }
-    expect activity(tree) == [true, false]
-    learn_rainy_day(edit tree, n)
-  }
-
-  expect activity(tree) == [false, true]
-}
-
-test "categories that are added to any field, under any names, might as well have been declared" (
-  drawn: List<Text>,
-  seed: u32,
-) {
-  var rng = random.new(seed)
-  names = Set.of(["first", "top", "", "a", "not"] + drawn.first_items(8)).keys()
-  options = Options { check_every: rng.between(1, 9), tie_limit: 100.0, bins: 3 }
-  var late = two_sided(names[..1], options), early = two_sided(names, options), known = [1, 1]
-  var accepted = List<List<Value>>()
-  for (side, field) in names[1..].flat_map(_ => [(0, "top"), (1, "side")]) {
-    for _ in 0..rng.below(12) {
-      (top, other) = (names[rng.below(known[0])], names[rng.below(known[1])])
-      values: List<Value> = [:category(top), :number(F64(rng.below(5))), :category(other)]
-      label = grades[rng.below(3)]
-      expect late.learn(values, label) == early.learn(values, label)
-      accepted.push(values)
-    }
-
-    before = late
-    late.add_category(field, names[known[side]])
-    known[side] += 1
-    expect accepted.all(values => late.predict(values) == before.predict(values))
-  }
-
-  expect late.save() == early.save() and late.rules() == early.rules()
-}
-
-fn two_sided(names: [Text], options: Options) -> Tree {
-  fields: List<Field> = [
-    Field.categorical("top", names),
-    Field.numeric("x"),
-    Field.categorical("side", names),
-  ]
-  Tree(fields, grades, options)
 }

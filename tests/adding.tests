@@ -1,7 +1,9 @@
 // Adding a category, as a user sees it.
 
-import hoeffding { BadCategory, BudgetTooSmall, Field, Options, Prediction, Tree, Value }
+import hoeffding { BadCategory, BudgetTooSmall, Field, Options, Prediction, Tree, Value, activity }
+import random
 
+import ./helpers/short_of_memory { learn_rainy_day, with_the_rainy_leaf_suspended }
 import ./helpers/streams { printed_rules, sail_in_fog_until, sail_until, sailing, sailing_with_fog }
 
 const foggy_day: List<Value> = [:number(5.0), :category("fog")]
@@ -152,4 +154,51 @@ test "a full tree with no room for one larger leaf refuses it too" {
   save = tree.save()
   expect tree.add_category("shop", "east") fails BudgetTooSmall { needed_bytes: 380 }
   expect tree.save() == save
+}
+
+test "adding a category prompts no review, and doesn't put one off" {
+  var tree = with_the_rainy_leaf_suspended(spare_bytes: 100)
+  for n in 0..1000 {
+    if n % 333 == 0 { tree.add_category("sky", "{n}") }
+    expect activity(tree) == [true, false]
+    learn_rainy_day(edit tree, n)
+  }
+
+  expect activity(tree) == [false, true]
+}
+
+fn two_sided(names: [Text], options: Options) -> Tree {
+  fields: List<Field> = [
+    Field.categorical("top", names),
+    Field.numeric("x"),
+    Field.categorical("side", names),
+  ]
+  Tree(fields, ["a", "b", "c"], options)
+}
+
+test "categories that are added to any field, under any names, might as well have been declared" (
+  drawn: List<Text>,
+  seed: u32,
+) {
+  var rng = random.new(seed)
+  names = Set.of(["first", "top", "", "a", "not"] + drawn.first_items(8)).keys()
+  options = Options { check_every: rng.between(1, 9), tie_limit: 100.0, bins: 3 }
+  var late = two_sided(names[..1], options), early = two_sided(names, options), known = [1, 1]
+  var accepted = List<List<Value>>()
+  for (side, field) in names[1..].flat_map(_ => [(0, "top"), (1, "side")]) {
+    for _ in 0..rng.below(12) {
+      (top, other) = (names[rng.below(known[0])], names[rng.below(known[1])])
+      values: List<Value> = [:category(top), :number(F64(rng.below(5))), :category(other)]
+      label = ["a", "b", "c"][rng.below(3)]
+      expect late.learn(values, label) == early.learn(values, label)
+      accepted.push(values)
+    }
+
+    before = late
+    late.add_category(field, names[known[side]])
+    known[side] += 1
+    expect accepted.all(values => late.predict(values) == before.predict(values))
+  }
+
+  expect late.save() == early.save() and late.rules() == early.rules()
 }

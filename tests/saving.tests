@@ -1,11 +1,16 @@
 // Saving and restoring, as a user sees them.
 
 import hoeffding { BadSave, BudgetTooSmall, Field, Options, Prediction, Tree }
+import hoeffding { activity, are_equal_but_for_tallies }
 import random
 import sim
 
-import ./helpers/short_of_memory { contested, for_batches, learn_batches_until, nodes_at_the_end }
-import ./helpers/streams { printed_rules, sail_until, sailing }
+import ./helpers/extremes { Finite, draw_extreme_options, with_extremes }
+import ./helpers/short_of_memory {
+  contested, for_batches, learn_batches_until, learn_rainy_day, nodes_at_the_end,
+  with_the_rainy_leaf_suspended,
+}
+import ./helpers/streams { day, printed_rules, sail_until, sailing }
 
 fn either_save(tree: Tree, is_full: Bool) -> List<u8> {
   if is_full { tree.save() } else { tree.save_light() }
@@ -38,6 +43,45 @@ test "restoring again and again changes nothing when memory is short and example
   learn_batches_until(edit tree, 400_000, 1000)
   expect tree.correct == 361_282 and tree.node_count() == 79
   expect tree.save_light().size < 10_000
+}
+
+test "a tree that's restored after every call answers as one that never is, at every edge" (
+  drawn: List<Finite>,
+  seed: u32,
+) {
+  var rng = random.new(seed)
+  winds = with_extremes(drawn)
+  check_every = [1, 2, 9, 1 << 56][rng.below(4)]
+  var unsaved = sailing(draw_extreme_options(edit rng, check_every))
+  var tree = copy unsaved
+  for _ in 0..60 {
+    values = day(winds[rng.below(winds.size)], if rng.chance(0.5) { "clear" } else { "rain" })
+    label = if rng.chance(0.5) { "sail" } else { "stay" }
+    expect Tree.restore(tree.save_light()).predict(values) == unsaved.predict(values)
+    expect tree.learn(values, label) == unsaved.learn(values, label)
+    if rng.chance(0.05) {
+      budget = [tree.leaf_bytes, 2 * tree.leaf_bytes, 1 << 56][rng.below(3)]
+      tree.set_max_tally_bytes(budget)
+      unsaved.set_max_tally_bytes(budget)
+    }
+
+    tree = Tree.restore(tree.save())
+    expect activity(tree) == activity(unsaved)
+  }
+
+  expect are_equal_but_for_tallies(tree, unsaved) and tree.save() == unsaved.save()
+  expect tree.rules() == unsaved.rules()
+}
+
+test "a restored tree reviews its leaves at the same example" {
+  var tree = with_the_rainy_leaf_suspended()
+  for n in 0..1000 {
+    tree = Tree.restore(tree.save())
+    expect activity(tree) == [true, false]
+    learn_rainy_day(edit tree, n)
+  }
+
+  expect activity(tree) == [false, true]
 }
 
 test "a save keeps the declarations, options, counts and rules" {
