@@ -1,6 +1,7 @@
 // The trees and streams that several files of tests share.
 
 import hoeffding { Field, Options, Tree, Value }
+import random
 
 pub fn sailing(options: Options = Options {}) -> Tree {
   Tree(
@@ -40,6 +41,21 @@ pub fn sail_in_fog_until(edit tree: Tree, end: Size) {
     (wind, sky) = (n % 41, ["rain", "clear", "fog"][n % 3])
     sails = (sky == "clear" and wind <= 25) or (sky == "fog" and wind <= 10)
     _ = tree.learn(day(F64(wind), sky), if sails { "sail" } else { "stay" })
+  }
+}
+
+// Teaches that a day is for sailing if it's clear and the wind is from 5 to 25, but gives the wrong
+// label with a chance of `noise`.
+pub fn learn_days(edit tree: Tree, count: Size, noise: F64 = 0.0, seed: Int = 1) {
+  var rng = random.new(seed)
+  for _ in 0..count {
+    wind = 40.0 * rng.float()
+    is_clear = rng.chance(0.7)
+    sails = (is_clear and 5.0 <= wind <= 25.0) != rng.chance(noise)
+    _ = tree.learn(
+      day(wind, if is_clear { "clear" } else { "rain" }),
+      if sails { "sail" } else { "stay" },
+    )
   }
 }
 
