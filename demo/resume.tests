@@ -2,7 +2,7 @@ import system { FakeDisk, FakeLog, FakeStdout }
 
 with Fs, Disk, FileInfo, FileControl = FakeDisk.new(), Log = FakeLog.new()
 
-test "a second run carries on from the first" {
+test "a second run of the resuming demo carries on from the first" {
   var stdout = FakeStdout.new()
   for _ in 0..2 {
     expect (with Console = edit stdout { main() }) == 0

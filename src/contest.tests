@@ -5,7 +5,7 @@ test "gains count as equal within a billionth of a bit, and no further" {
   expect winner_of([[none, 0.5, 0.5 + 1.1e-9]])?.at == 2
 }
 
-test "small differences don't add up, and the rival keeps its own gain" {
+test "small differences between gains don't add up, and the rival keeps its own gain" {
   expect winner_of([[0.0, 0.8e-9], [1.0e-9, 1.6e-9]])
     == Winner { field: 0, at: 1, gain: 0.8e-9, rival_gain: 1.6e-9 }
 }

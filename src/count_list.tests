@@ -1,6 +1,6 @@
 import random
 
-test "it holds the counts that a plain list does, across pages of any width" (seed: u8) {
+test "a paged list holds the counts that a plain list does, across pages of any width" (seed: u8) {
   var rng = random.new(seed), plain = List.filled(each(0, 1, 127, 128, 129, 300), Size(0))
   var paged = CountList(plain.size)
   for _ in 0..8 {
@@ -23,7 +23,7 @@ test "it holds the counts that a plain list does, across pages of any width" (se
   expect List.filled_by(paged.size, at => paged.get(at)) == plain
 }
 
-test "a run that ends at the end of the last page can be copied" {
+test "a run of counts that ends at the end of the last page can be copied" {
   var paged = CountList(2 * page_size), copied = List.filled(each(1, 128, 129, 256), Size(9))
   paged.add(paged.size - 1, 5)
   paged.copy_to(paged.size - copied.size, edit copied)

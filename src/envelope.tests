@@ -20,7 +20,7 @@ test "a save that's cut short, or goes on after its end, is damaged" (body: List
   expect body_of(save + [extra]) fails :damaged
 }
 
-test "so is one with any byte changed after its mark, even in the format number" {
+test "a save with any byte changed after its mark is damaged, even in the format number" {
   save = sealed("a body")
   for at in 0..save.size {
     for flipped in 1..256 {

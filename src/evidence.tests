@@ -66,7 +66,7 @@ fn plain_n_log_n(n: Size) -> F64 {
   if n == 0 { 0.0 } else { F64(n) * F64(n).log2() }
 }
 
-test "the table has the bits that working out each entry gives, and so does what's beyond it" {
+test "n log n has the same bits whether it's looked up or worked out" {
   for n in 0..small_n_log_n.size + 2 { expect n_log_n(n).bits() == plain_n_log_n(n).bits() }
 }
 

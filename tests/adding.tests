@@ -37,7 +37,7 @@ test "a new category answers no to the questions that the tree already asks" {
     == [rules[0], "if wind <= 25.5 and sky is not clear then stay (3,510 of 3,510)", rules[2]]
 }
 
-test "the tree goes on as if it had been declared from the start" {
+test "a tree goes on as if an added category had been declared from the start" {
   var tree = before_fog()
   tree.add_category("sky", "fog")
   sail_in_fog_until(edit tree, 40_000)
@@ -46,7 +46,7 @@ test "the tree goes on as if it had been declared from the start" {
   expect tree.save() == declared_from_the_start().save()
 }
 
-test "a leaf's evidence for a split carries on from where it was" {
+test "a leaf's evidence for a split carries on after an addition" {
   var tree = Tree([Field.categorical("shop", ["north"])], ["a", "b"])
   for _ in 0..100 { _ = tree.learn([:category("north")], "a") }
   tree.add_category("shop", "east")
@@ -90,20 +90,20 @@ test "a refused addition changes nothing, and names are compared exactly" {
   expect tree.fields()[1] == Field.categorical("sky", ["clear", "rain", "fog", "Fog", "wind", ""])
 }
 
-test "each refusal's message gives the name at fault" {
+test "a refused addition's message gives the name at fault" {
   expect "{BadCategory.unknown_field("tide")}" == "tide isn't a declared field"
   expect "{BadCategory.numeric_field("wind")}" == "wind is numeric, so it has no categories"
   expect "{BadCategory.repeated_category("sky", "fog")}" == "fog is already a category of sky"
 }
 
-test "a copy doesn't get the category" {
+test "a tree's copy doesn't get a category that's added to the original" {
   var tree = before_fog()
   copied = copy tree
   tree.add_category("sky", "fog")
   expect copied.predict(foggy_day) fails :unknown_category("sky", "fog")
 }
 
-test "a restored tree can be given one, and both kinds of save know of it" {
+test "a restored tree can be given a category, and both kinds of save know of it" {
   var full = Tree.restore(before_fog().save()), light = Tree.restore(before_fog().save_light())
   full.add_category("sky", "fog")
   full = Tree.restore(full.save())
@@ -123,7 +123,7 @@ test "a category can be added before any example" {
 }
 
 // A tree with one node has no tallies, but it's held to the same budget as any other.
-test "it's refused just when declaring it would be, for want of room for one leaf" {
+test "a category is refused for want of room just when declaring it would be" {
   (needed_bytes, max_nodes) = (sailing_with_fog().leaf_bytes, each(1, 100))
   var tree = sailing(Options { max_nodes, max_tally_bytes: needed_bytes - 1 })
   sail_until(edit tree, 5000)
@@ -137,7 +137,7 @@ test "it's refused just when declaring it would be, for want of room for one lea
   expect tree.leaf_bytes == needed_bytes and tree.active_leaves() == before.active_leaves()
 }
 
-test "a leaf is suspended only if the larger tallies don't all fit the budget" {
+test "an addition suspends a leaf only if the larger tallies don't all fit the budget" {
   (short_by, active) = each((0, 3), (1, 2))
   var tree = before_fog()
   tree.set_max_tally_bytes(3 * sailing_with_fog().leaf_bytes - short_by)
@@ -148,7 +148,7 @@ test "a leaf is suspended only if the larger tallies don't all fit the budget" {
   expect Tree.restore(tree.save()).save() == tree.save()
 }
 
-test "a full tree with no room for one larger leaf refuses it too" {
+test "even a full tree refuses a category if it has no room for one larger leaf" {
   options = Options { max_nodes: 1, max_tally_bytes: 360 }
   var tree = Tree([Field.categorical("shop", ["north"])], ["a", "b"], options)
   save = tree.save()

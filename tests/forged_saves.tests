@@ -69,7 +69,7 @@ test "declarations and options that no tree could have are refused" {
   )
 }
 
-test "counts that don't add up are refused" {
+test "a save whose tree's counts don't add up is refused" {
   expect_damaged(
     each(
       Forgery { correct: 205 },
@@ -84,7 +84,7 @@ test "counts that don't add up are refused" {
   )
 }
 
-test "so are a leaf's" {
+test "a save whose leaf's counts don't add up is refused" {
   var forgery = Forgery {}
   forgery.leaves[0] = each(
     ForgedLeaf { votes: [104, 1], tallied: 4 },
@@ -101,7 +101,7 @@ test "so are a leaf's" {
   expect_damaged(forgery)
 }
 
-test "a tree that has never split has retired no examples" {
+test "a save that has retired examples but has never split is refused" {
   expect_damaged(Forgery { nodes: [leaf(0)], leaves: Forgery {}.leaves[..1] })
 }
 
@@ -152,7 +152,7 @@ test "a question that doesn't suit the declarations is refused" {
   expect_damaged(shaped([question, leaf(0), leaf(1)]))
 }
 
-test "so is one that the path to it has already answered" {
+test "a question that the path to it has already answered is refused" {
   (at_five, is_sun) = (cut(0, 5.0, 1, 2), category(1, 0, 1, 2))
   expect_damaged(
     each(
@@ -183,7 +183,7 @@ test "so is one that the path to it has already answered" {
   )
 }
 
-test "but both sides of a branch may ask the same question" {
+test "a save may ask the same question on both sides of a branch" {
   nodes = each(
     [cut(0, 5.0, 1, 2), category(1, 0, 3, 4), category(1, 0, 5, 6)],
     [category(1, 0, 1, 2), cut(0, 5.0, 3, 4), cut(0, 5.0, 5, 6)],
@@ -193,7 +193,7 @@ test "but both sides of a branch may ask the same question" {
     == 7
 }
 
-test "the active leaves have to be as many as a review would leave, and each a leaf of its own" {
+test "a save has as many active leaves as a review would leave, and names none twice" {
   [first, second] = Forgery {}.tallies else panic("both leaves are active")
   room_for_one = just_split().leaf_bytes
   expect Tree.restore(Forgery { max_tally_bytes: room_for_one, tallies: [second] }.bytes())
@@ -253,7 +253,7 @@ test "tallies that their leaf couldn't have are refused" {
   expect_full_damaged(forgery)
 }
 
-test "so are those with a value that would have gone to another leaf" {
+test "tallies with a value that would have gone to another leaf are refused" {
   expect Tree.restore(Forgery { nodes: [cut(0, 4.0, 1, 2), leaf(0), leaf(1)] }.bytes()).examples
     == 204
   expect_full_damaged(Forgery {

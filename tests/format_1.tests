@@ -65,14 +65,14 @@ test "the first version's saves still restore" {
   ]
 }
 
-test "and go on as the tree that they were made from" {
+test "the first version's full save goes on as the tree that it was made from" {
   var restored = Tree.restore(decoded(full)), unsaved = original()
   sail_until(edit restored, 20_000)
   sail_until(edit unsaved, 20_000)
   expect restored.save() == unsaved.save()
 }
 
-test "and can be given a category, which leaves room for one leaf" {
+test "the first version's saves can be given a category, which leaves room for one leaf" {
   var restored = Tree.restore(decoded(full)), unsaved = original()
   restored.add_category("sky", "fog")
   unsaved.add_category("sky", "fog")

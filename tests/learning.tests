@@ -51,7 +51,7 @@ test "a refused example changes nothing" {
   expect tree == before
 }
 
-test "it learns a rule about a number and a category, despite noise" {
+test "a tree learns a rule about a number and a category, despite noise" {
   var tree = sailing()
   learn_days(edit tree, 30_000, noise: 0.1)
   expect tree.predict(day(each(6.0, 15.0, 24.0), "clear"))?.label == "sail"

@@ -186,7 +186,7 @@ test "a save that's cut short, added to or changed in any byte is refused" {
   }
 }
 
-test "other bytes aren't a saved tree" {
+test "restoring bytes that never were a save says that they aren't a saved tree" {
   expect Tree.restore(each("", "hello, this is not a tree")) fails :not_a_tree
 }
 
@@ -196,21 +196,21 @@ test "restoring prompts no review, unless a budget is given" {
   expect nodes_at_the_end(Tree.restore(tree.save(), tree.leaf_bytes)) == 3
 }
 
-test "that review favors the leaves that were active in a full save, and none in a light one" {
+test "restoring with a budget favors the leaves that were active in a full save, but not a light one" {
   tree = contested(1, 40)
   expect nodes_at_the_end(Tree.restore(tree.save(), tree.leaf_bytes)) == 5
   expect nodes_at_the_end(Tree.restore(tree.save_light(), tree.leaf_bytes)) == 3
   expect nodes_at_the_end(Tree.restore(tree.save_light())) == 3
 }
 
-test "with a smaller budget, the less promising of two active leaves goes" {
+test "restoring with a smaller budget suspends the less promising of two active leaves" {
   (left_mistakes, nodes) = each((21, 3), (19, 5))
   tree = contested(2, left_mistakes)
   restored = Tree.restore(tree.save(), tree.leaf_bytes)
   expect restored.active_leaves() == 1 and nodes_at_the_end(restored) == nodes
 }
 
-test "a budget with no room for one leaf is refused, and the refusal says how much is needed" {
+test "restoring refuses a budget with no room for one leaf, and says how much is needed" {
   tree = contested(2, 21)
   expect Tree.restore(
     either_save(tree, each(true, false)),
