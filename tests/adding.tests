@@ -63,6 +63,22 @@ test "a leaf's evidence for a split carries on after an addition" {
   expect printed_rules(tree)[1] == "if shop is not north then b (100 of 100)"
 }
 
+test "a rule about the last category left names the others instead, once one is added" {
+  var tree = Tree([Field.categorical("shop", ["p", "q", "r"])], ["a", "b", "c"])
+  for _ in 0..3000 {
+    for (shop, label) in [("p", "a"), ("q", "b"), ("r", "c")] {
+      _ = tree.learn([:category(shop)], label)
+    }
+  }
+
+  expect tree.correct == 8766
+  expect printed_rules(tree).last() == "if shop is r then c (2,934 of 2,934)"
+
+  tree.add_category("shop", "t")
+  expect printed_rules(tree).last() == "if shop is neither p nor q then c (2,934 of 2,934)"
+  expect tree.predict([:category("t")])?.label == "c"
+}
+
 test "shops can open one after another" {
   var tree = Tree([Field.categorical("shop", ["s0"])], ["a", "b"])
   for n in 0..60_000 {

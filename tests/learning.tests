@@ -3,7 +3,7 @@
 import hoeffding { Field, Options, Positive, Prediction, Tree, Value }
 import random
 
-import ./helpers/streams { day, learn_days, sailing }
+import ./helpers/streams { day, learn_days, printed_rules, sailing }
 
 test "a new tree has no prediction and no accuracy" {
   tree = sailing()
@@ -49,6 +49,44 @@ test "a refused example changes nothing" {
   expect tree.learn(day(F64.nan(), "rain"), "sail") fails :not_finite("wind")
   expect tree.predict([]) fails :wrong_size(2, 0)
   expect tree == before
+}
+
+test "an example is refused for its size, then for each field in order, and then for its label" {
+  cases: List<(List<Value>, Text)> = [
+    ([:number(1.0)], "expected 2 values, not 1"),
+    ([:category("rain"), :category("fog")], "wind needs a number"),
+    ([:number(F64.nan()), :number(1.0)], "wind isn't a finite number"),
+    ([:number(5.0), :number(1.0)], "sky needs a category"),
+    (day(5.0, "fog"), "fog isn't a category of sky"),
+    (day(5.0, "rain"), "swim isn't a declared label"),
+  ]
+
+  var tree = sailing()
+  for (values, message) in cases {
+    expect refusal_to_learn(edit tree, values, "swim") == message
+  }
+
+  expect tree.examples == 0
+}
+
+fn refusal_to_learn(edit tree: Tree, values: [Value], label: Str) -> Text? {
+  _ = tree.learn(values, label) catch reason { return "{reason}" }
+  none
+}
+
+test "bad declarations are refused as such, even with no memory budget" {
+  (fields, labels) = (copy sailing().fields(), copy sailing().labels())
+  expect refusal_with_no_budget([], []) == "a tree needs at least one field"
+  expect refusal_with_no_budget(fields, []) == "a tree needs at least one label"
+  expect refusal_with_no_budget([Field.categorical("sky", ["fog", "fog"])], ["a"])
+    == "fog is declared twice"
+  expect refusal_with_no_budget(fields, labels)
+    == "max_tally_bytes has to be at least 2520, to hold one leaf's tallies"
+}
+
+fn refusal_with_no_budget(take fields: List<Field>, take labels: List<Text>) -> Text? {
+  _ = Tree(fields, labels, Options { max_tally_bytes: 0 }) catch reason { return "{reason}" }
+  none
 }
 
 test "a tree learns a rule about a number and a category, despite noise" {
@@ -158,6 +196,45 @@ test "a stream of one label never splits" {
   var tree = sailing(Options { check_every: 1, tie_limit: 100.0 })
   for n in 0..1000 { _ = tree.learn(day(F64(n), "rain"), "stay") }
   expect tree.node_count() == 1 and tree.correct == 999
+}
+
+test "a tree with only one label has one rule, before and after a save" {
+  var tree = Tree([Field.numeric("x")], ["only"], Options { check_every: 1, tie_limit: 100.0 })
+  for x in 0..1000 { _ = tree.learn([:number(F64(x))], "only") }
+  expect tree.correct == 999 and tree.node_count() == 1 and tree.active_leaves() == 1
+  for one in [tree, Tree.restore(tree.save()), Tree.restore(tree.save_light())] {
+    expect printed_rules(one) == ["always only (1,000 of 1,000)"]
+  }
+}
+
+test "a tree with room for one split finds the one shop in fifty that matters" {
+  shops = List.filled_by(50, n => "s{n}")
+  var tree = Tree([Field.categorical("shop", shops)], ["a", "b", "c"], Options { max_nodes: 3 })
+  for n in 0..20_000 {
+    label = if n % 50 == 42 { "c" } else if n / 50 % 2 == 0 { "a" } else { "b" }
+    _ = tree.learn([:category(shops[n % 50])], label)
+  }
+
+  expect tree.correct == 10_175 and tree.active_leaves() == 0
+  expect printed_rules(tree)
+    == ["if shop is s42 then c (400 of 400)", "if shop is not s42 then a (9,800 of 19,600)"]
+}
+
+test "two bins that merge into a count above 65,535 still split exactly" {
+  options = Options { bins: 3, check_every: 200_000 }
+  var tree = Tree([Field.numeric("x")], ["a", "b", "c"], options)
+  for (times, x, label) in [
+    (40_000, 0.0, "a"),
+    (40_000, 1.0, "a"),
+    (50_000, 2.0, "b"),
+    (50_000, 2.0, "c"),
+    (20_000, 3.0, "b"),
+  ] {
+    for _ in 0..times { _ = tree.learn([:number(x)], label) }
+  }
+
+  expect printed_rules(tree)
+    == ["if x <= 1.5 then a (80,000 of 80,000)", "if x > 1.5 then b (70,000 of 120,000)"]
 }
 
 test "the tree fills its node budget, and then goes on counting" {

@@ -6,6 +6,7 @@ import random
 import sim
 
 import ./helpers/extremes { Finite, draw_extreme_options, with_extremes }
+import ./helpers/save_writer { resealed }
 import ./helpers/short_of_memory {
   contested, for_batches, learn_batches_until, learn_rainy_day, nodes_at_the_end,
   with_the_rainy_leaf_suspended,
@@ -188,6 +189,19 @@ test "a save that's cut short, added to or changed in any byte is refused" {
 
 test "restoring bytes that never were a save says that they aren't a saved tree" {
   expect Tree.restore(each("", "hello, this is not a tree")) fails :not_a_tree
+}
+
+test "a refused save's message says whether it's foreign, damaged or newer" {
+  save = sailing().save()
+  var newer = copy save
+  newer.store_le64(8, 2)
+  for (bytes, message) in [
+    (copy "hello".bytes, "this isn't a saved tree"),
+    (copy save[..save.size - 1], "this saved tree is damaged"),
+    (resealed(newer), "this tree was saved in format 2, and this version reads up to 1"),
+  ] {
+    expect refusal(bytes) is some(reason) and "{reason}" == message
+  }
 }
 
 test "restoring prompts no review, unless a budget is given" {

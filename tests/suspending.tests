@@ -7,7 +7,7 @@ import ./helpers/short_of_memory {
   contested, for_batches, learn_batches_until, learn_rainy_day, nodes_at_the_end,
   with_the_rainy_leaf_suspended,
 }
-import ./helpers/streams { day, learn_days, sailing }
+import ./helpers/streams { day, learn_days, sail_until, sailing }
 
 test "a tree with memory for one leaf's tallies still learns the rule" {
   var tree = sailing(Options { max_tally_bytes: sailing().leaf_bytes })
@@ -170,4 +170,15 @@ test "a memory budget with no room for one leaf is refused" {
 
   expect tree == before
   expect sailing(Options { bins: 1 << 56 }) fails BudgetTooSmall { .. }
+}
+
+test "a full tree activates no leaf, but its memory budget still has to hold one" {
+  var tree = sailing(Options { max_nodes: 3 })
+  sail_until(edit tree, 10_000)
+  expect tree.correct == 7163 and tree.active_leaves() == 0
+
+  tree.set_max_tally_bytes(1 << 30)
+  expect tree.active_leaves() == 0
+  expect tree.set_max_tally_bytes(2520) succeeds
+  expect tree.set_max_tally_bytes(2519) fails BudgetTooSmall { needed_bytes: 2520 }
 }
