@@ -267,7 +267,7 @@ These hold for every call that returns. That no call panics is only tested, exce
 - That a tree which is short of memory keeps learning when its examples come in batches.
 - The gain, against the fall in entropy, and the bound, against Hoeffding's inequality.
 - That the tallies' real memory is within the budget, in a copy of a tree too. A test counts what
-  they ask the heap for, test/memory.stet measures a native process, and test/additions.sh measures the
+  they ask the heap for, test/memory.sh measures a native process, and test/additions.sh measures the
   peak as categories are added to trees of many shapes. Another target's allocator may differ. Small
   counts take less than they're charged, which leaves room for the memory that the allocator keeps.
   Only one of the trees that are measured has counts above 65,535, and none has counts in the billions.

@@ -58,8 +58,8 @@ test "tallies ask for the memory that they're charged for, and no more as they f
   asked = sim.bytes_allocated(() => made = Tallies(schema, BinLimit(bins)))
 
   // Each count in a row takes 2 bytes for now, but is charged for 8. A quarter more is for the
-  // allocator's rounding, which test/memory.stet measures. A full page of 128 is never rounded, so
-  // its quarter pays for its header.
+  // allocator's rounding, which checks/memory.stet measures. A full page of 128 is never rounded,
+  // so its quarter pays for its header.
   tables = [(bins + 1) * label_count, categories * label_count]
   at_widest = asked + tables.sum(counts => 6 * counts - 32 * ((counts - 1) / 128))
   expect asked <= at_widest

@@ -7,9 +7,9 @@ if [ ! -r /proc/self/status ]; then
   exit 0
 fi
 
-stet build bench/additions/shops.stet -o tmp/shops
-tmp/shops 32
-tmp/shops 2
+stet build checks/additions_of_shops.stet -o tmp/additions_of_shops
+tmp/additions_of_shops 32
+tmp/additions_of_shops 2
 
-stet build bench/additions/drawn.stet -o tmp/drawn
-for seed in $(seq 40) busy; do tmp/drawn "$seed"; done
+stet build checks/additions_to_any_tree.stet -o tmp/additions_to_any_tree
+for seed in $(seq 40) busy; do tmp/additions_to_any_tree "$seed"; done

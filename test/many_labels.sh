@@ -1,6 +1,6 @@
 #!/bin/sh
-# Times many categories and labels. A script in Stet would get a development build, which is slower.
+# Times many categories and labels. That needs an optimized build.
 
 set -eu
-stet build bench/many_labels.stet -o tmp/many_labels
+stet build checks/many_labels.stet -o tmp/many_labels
 tmp/many_labels

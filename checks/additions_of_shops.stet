@@ -3,18 +3,14 @@
 
 import hoeffding { Field, Options, Tree }
 
-import ./peak { peak_bytes }
-
-data Broken { what: Text }
-
-fn check(holds: Bool, what: Str) {
-  if not holds { fail Broken { what } }
-}
+import ./helpers/checking { Broken, check, check_counts }
+import ./helpers/examples { names }
+import ./helpers/peak { peak_bytes }
 
 fn new_tree(shops: Size, labels: Size, max_tally_bytes: Size) -> Tree {
   Tree(
-    [Field.numeric("x"), Field.categorical("shop", List.filled_by(shops, n => "s{n}"))],
-    List.filled_by(labels, n => "k{n}"),
+    [Field.numeric("x"), Field.categorical("shop", names(shops, "s"))],
+    names(labels, "k"),
     Options { doubt: 0.5, tie_limit: 100.0, bins: 8, check_every: 20, max_tally_bytes },
   )
 }
@@ -28,11 +24,6 @@ fn learn_until(edit tree: Tree, end: Size, shops: Size) {
 
 fn add_shops(edit tree: Tree, first: Size, end: Size) {
   for n in first..end { tree.add_category("shop", "s{n}") }
-}
-
-fn check_counts(tree: Tree, correct: Size, nodes: Size, active: Size) {
-  found = (tree.correct, tree.node_count(), tree.active_leaves())
-  check(found == (correct, nodes, active), "correct, nodes and active leaves are {found}")
 }
 
 fn check_peak(mebibytes: Size) {
@@ -70,6 +61,6 @@ fn main() {
   match Env.args().first()?.to_int() {
     some(32) => with_the_default_budget()
     some(2) => with_a_small_budget()
-    else => fail Broken { what: "usage: shops 32|2" }
+    else => fail Broken { what: "usage: additions_of_shops 32|2" }
   }
 }

@@ -3,11 +3,7 @@
 import hoeffding { Field, Options, Tree }
 import random
 
-data Broken { what: Text }
-
-fn check(holds: Bool, what: Str) {
-  if not holds { fail Broken { what } }
-}
+import ./helpers/checking { check }
 
 fn check_restores(tree: Tree) {
   (full, light) = (tree.save(), tree.save_light())

@@ -5,11 +5,8 @@ import hoeffding { Field, Tree }
 import random
 import runtime
 
-data Broken { what: Text }
-
-fn check(holds: Bool, what: Str) {
-  if not holds { fail Broken { what } }
-}
+import ./helpers/checking { check, check_counts }
+import ./helpers/examples { names }
 
 // Other scripts run beside this one, so it goes by its own time on the processor.
 fn cpu_time() -> Duration {
@@ -18,16 +15,11 @@ fn cpu_time() -> Duration {
 }
 
 fn new_tree(shops: Size, labels: Size) -> Tree {
-  Tree(
-    [Field.categorical("shop", List.filled_by(shops, n => "s{n}"))],
-    List.filled_by(labels, n => "k{n}"),
-  )
+  Tree([Field.categorical("shop", names(shops, "s"))], names(labels, "k"))
 }
 
 // A save ends with the CRC-32 of all that comes before. These are from the first version.
-fn check_tree(tree: Tree, counts: (Size, Size, Size), save_size: Size, save_crc: u32) {
-  found = (tree.correct, tree.node_count(), tree.active_leaves())
-  check(found == counts, "correct, nodes and active leaves are {found}")
+fn check_save(tree: Tree, save_size: Size, save_crc: u32) {
   save = tree.save()
   check(save.size == save_size and save.le32(save.size - 4) == save_crc, "the save has changed")
 }
@@ -38,10 +30,12 @@ fn shops_in_turn() {
   for n in 0..100_000 { _ = tree.learn([:category("s{n % 5000}")], "k{n % 200}") }
   taken = cpu_time() - start
   check(taken < 1.6s, "100,000 examples took {taken}")
-  check_tree(tree, (499, 1, 1), 8_069_612, 0xe26e_013a)
+  check_counts(tree, 499, 1, 1)
+  check_save(tree, 8_069_612, 0xe26e_013a)
 
   for n in 100_000..1_000_000 { _ = tree.learn([:category("s{n % 5000}")], "k{n % 200}") }
-  check_tree(tree, (3259, 11, 3), 24_081_300, 0x5c9d_6e79)
+  check_counts(tree, 3259, 11, 3)
+  check_save(tree, 24_081_300, 0x5c9d_6e79)
 }
 
 fn busy_shops_and_wrong_labels() {
@@ -52,7 +46,8 @@ fn busy_shops_and_wrong_labels() {
     _ = tree.learn([:category("s{shop}")], "k{label}")
   }
 
-  check_tree(tree, (38_652, 15, 3), 24_084_676, 0x10f9_709b)
+  check_counts(tree, 38_652, 15, 3)
+  check_save(tree, 24_084_676, 0x10f9_709b)
 }
 
 // `noise` is the share of the labels that are random.

@@ -1,10 +1,11 @@
 // Compares the memory budget with the memory that a real process takes for its tallies.
 
-import hoeffding { BinLimit, Field, Kind, Options, Tree, Value }
+import hoeffding { BinLimit, Field, Kind, Options, Tree }
 import random
 import runtime
 
-data Broken { what: Text }
+import ./helpers/checking { check }
+import ./helpers/examples { draw_values, names }
 
 const leaves = 500
 
@@ -12,15 +13,6 @@ const leaves = 500
 fn memory_in_use() -> Int {
   _ = Timer.sleep(100ms)
   runtime.read(:memory) else panic("a native program knows its memory")
-}
-
-fn names(count: Size) -> List<Text> { List.filled_by(count, n => "{n}") }
-
-fn draw_values(edit rng: random.Rng, fields: [Field]) -> List<Value> {
-  fields.map(field => match field.kind {
-    :numeric => Value.number(rng.float())
-    :categorical(categories) => Value.category(categories[rng.below(categories.size)])
-  })
 }
 
 // Grows a tree with one active leaf, and then sees what it costs to activate and fill the others.
@@ -46,23 +38,23 @@ fn measured_tree(kinds: [Kind], label_count: Size, bins: BinLimit) -> Tree {
   Console.print(what)
 
   // A count is charged 10 bytes, and these take 2.
-  if taken > budget or taken < budget / 5 { fail Broken { what } }
+  check(budget / 5 <= taken <= budget, what)
   tree
 }
 
 // Copies a tree of numeric fields whose bins are full, and goes on teaching the copy. What it takes
 // includes its nodes, which the budget doesn't have to cover.
-fn measured_copy(original: Tree, field_count: Size) {
+fn measured_copy(original: Tree) {
   before = memory_in_use()
   var tree = copy original, rng = random.new(2)
   for _ in 0..100_000 {
-    _ = tree.learn(List.filled_by(field_count, _ => Value.number(rng.float())), "0")
+    _ = tree.learn(draw_values(edit rng, original.fields()), "0")
   }
 
   taken = memory_in_use() - before
   what = "a copy with {tree.active_leaves()} active leaves took {taken} bytes of a budget of {tree.options.max_tally_bytes}"
   Console.print(what)
-  if taken > tree.options.max_tally_bytes { fail Broken { what } }
+  check(taken <= tree.options.max_tally_bytes, what)
 }
 
 // Restores a tree with a fifth of its budget. What it takes includes its nodes.
@@ -73,7 +65,7 @@ fn measured_restore(original: Tree) -> Tree {
   taken = memory_in_use() - before
   what = "restoring {save.size} bytes took {taken} bytes of a budget of {budget}"
   Console.print(what)
-  if taken > budget + 256 * tree.node_count() { fail Broken { what } }
+  check(taken <= budget + 256 * tree.node_count(), what)
   tree
 }
 
@@ -83,15 +75,15 @@ fn main() {
   // Each tree is kept to the end, or the next would reuse its memory and seem to take none.
   trees = [
     measured_tree(numbers, 3, 32),
-    // These lists are just too large for one of the allocator's sizes.
-    measured_tree(numbers, 4, 64),  // The allocator rounds these lists up the most.
+    // Each list of bins takes just over 2 KiB, so the allocator rounds it up the most.
+    measured_tree(numbers, 4, 64),
     measured_tree(numbers[..2], 50, 32),
     measured_tree(List.filled(40, Kind.numeric), 2, 2),
     measured_tree(List.filled(4, Kind.categorical(names(130))), 4, 32),
   ]
 
   restored = measured_restore(trees[2])
-  measured_copy(trees[0], numbers.size)
+  measured_copy(trees[0])
   Console.print("a restored tree has {restored.active_leaves()} active leaves")
   Console.print("{trees.size} trees and a copy kept to their budgets")
 }

@@ -4,9 +4,9 @@
 import hoeffding { BinLimit, Field, Options, Tree, Value }
 import random
 
-import ./peak { peak_bytes, resident_bytes }
-
-data Broken { what: Text }
+import ./helpers/checking { Broken, check }
+import ./helpers/examples { draw_values, names }
+import ./helpers/peak { peak_bytes, resident_bytes }
 
 // The most that one of these short names takes, in its list and its map. The budget leaves it out.
 const name_bytes = 144
@@ -29,8 +29,6 @@ fn draw_plan(edit rng: random.Rng) -> Plan {
 
 const busy_plan = Plan { numbers: 1, triples: 0, shops: 1, labels: 2, bins: 32, leaves: 300 }
 
-fn names(count: Size) -> List<Text> { List.filled_by(count, n => "{n}") }
-
 fn new_tree(plan: Plan) -> Tree {
   var fields = List.filled_by(plan.numbers, at => Field.numeric("x{at}"))
   for at in 0..plan.triples { fields.push(Field.categorical("c{at}", names(3))) }
@@ -39,17 +37,13 @@ fn new_tree(plan: Plan) -> Tree {
 }
 
 fn learn_noise(edit tree: Tree, edit rng: random.Rng, labels: Size) -> ignorable List<Value> {
-  values = tree.fields().map(field => match field.kind {
-    :numeric => Value.number(rng.float())
-    :categorical(categories) => Value.category(categories[rng.below(categories.size)])
-  })
-
+  values = draw_values(edit rng, tree.fields())
   _ = tree.learn(values, "{rng.below(labels)}")
   values
 }
 
 fn main() {
-  [argument] = Env.args() else fail Broken { what: "usage: drawn SEED|busy" }
+  [argument] = Env.args() else fail Broken { what: "usage: additions_to_any_tree SEED|busy" }
   is_busy = argument == "busy"
   var rng = random.new(if is_busy { 0 } else { argument.to_int() else panic("a seed is a number") })
   plan = if is_busy { busy_plan } else { draw_plan(edit rng) }
@@ -84,9 +78,8 @@ fn main() {
 
     if added % 32 == 0 or tree.leaf_bytes >= 20 * first_charge {
       taken = peak_bytes() - before - added * name_bytes
-      if taken > budget {
-        fail Broken { what: "{plan} took {taken} bytes of {budget}, with {added} categories added" }
-      }
+      what = "{plan} took {taken} bytes of {budget}, with {added} categories added"
+      check(taken <= budget, what)
     }
   }
 }
