@@ -4,6 +4,7 @@ pub module
 
 part src/saving
 
+import ./src/charge { category_charge, is_leaf_charge, leaf_charge }
 import ./src/counts { zeros }
 import ./src/envelope
 import ./src/evidence
@@ -16,7 +17,7 @@ import ./src/region { check_paths }
 import ./src/rules { rules_of }
 import ./src/schema { Reading, Schema }
 import ./src/shape { Place, Shape }
-import ./src/tallies { SavedTallies, Split, Tallies, planned_bytes, tallies_bytes }
+import ./src/tallies { SavedTallies, Split, Tallies, planned_bytes }
 import ./src/wire { Reader, Writer, check }
 
 pub type Kind = schema.Kind
@@ -63,7 +64,8 @@ pub type Tree {
   pub readonly options: Options,
   shape: Shape = Shape(),
   leaves: List<Leaf>,
-  pub readonly leaf_bytes: Positive,  // The memory that one active leaf's tallies take.
+  // What each active leaf is charged against the budget. Its tallies usually take much less.
+  pub readonly leaf_bytes: Positive,
   next_review: Size = 0,
   retired: Size = 0,  // How many examples were tallied in leaves that have since split.
   pub readonly examples: Size = 0,  // How many examples have been learned.
@@ -83,6 +85,7 @@ pub type Tree {
   // Each active leaf has the bins that were asked for, and is charged for all that it holds.
   claim every leaf in @leaves { leaf.is_made_for(@schema, @options.bins) }
   claim 5 * planned_bytes(@schema, @options.bins) <= 4 * @leaf_bytes
+  claim is_leaf_charge(@leaf_bytes, @schema, @options.bins)
 
   // A review is never further off than this, and `learn` claims that it isn't put off.
   claim @next_review - @examples <= max(1000, 2 * @shape.nodes.size)
@@ -112,7 +115,7 @@ pub fn Tree.new(
   }
 
   declared = Schema(fields, labels)
-  needed_bytes = tallies_bytes(declared, options.bins)
+  needed_bytes = leaf_charge(declared, options.bins)
   if needed_bytes > options.max_tally_bytes { fail BudgetTooSmall { needed_bytes } }
 
   root = Leaf(zeros(declared.labels.size), 0)
@@ -278,7 +281,7 @@ fn Tree.split(edit self, place: Place, split: Split) {
 // yet. That raises `leaf_bytes`. If the active leaves then don't all fit the memory budget, the
 // least promising are suspended, and if not even one would fit, the category is refused.
 pub fn Tree.add_category(edit self, field: Str, category: Str) fails BadCategory | BudgetTooSmall {
-  spec larger = tallies_bytes(old @schema, (old @options).bins, more_categories: 1)
+  spec larger = old @leaf_bytes + 10 * (old @schema).labels.size
 
   claim (fails BadCategory) == not (old @schema).can_add(field, category)
   claim succeeds == ((old @schema).can_add(field, category) and larger <= @options.max_tally_bytes)
@@ -326,7 +329,7 @@ pub fn Tree.add_category(edit self, field: Str, category: Str) fails BadCategory
   claim before cut_back(_, _, _) { Leaf.add_category never called }
 
   at = @schema.check_addition(field, category)
-  needed_bytes = tallies_bytes(@schema, @options.bins, more_categories: 1)
+  needed_bytes = @leaf_bytes + category_charge(@schema)
   if needed_bytes > @options.max_tally_bytes { fail BudgetTooSmall { needed_bytes } }
 
   cut_back(edit @leaves, @options.max_tally_bytes / Positive(needed_bytes), @examples)

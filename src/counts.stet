@@ -1,7 +1,5 @@
 // Counts of examples by label. Each list has one count for each of the schema's labels, in order.
 
-pub const count_bytes = 8
-
 pub fn zeros(size: Size) -> List<Size> { List.filled(size, Size(0)) }
 
 // Returns the commonest label, or the first of those that tie. It's none if nothing was counted.

@@ -8,7 +8,6 @@
 part saved_histogram
 
 import ./count_table { CountTable, SavedTable }
-import ./counts { count_bytes }
 import ./envelope { BadSave }
 import ./fixed_list { FixedList }
 import ./wire { Reader, Words, Writer, check }
@@ -17,8 +16,6 @@ pub type BinLimit = Size where it >= 2
 
 // `row` says where the bin's counts are, so that they needn't move when a bin is inserted.
 pub type Bin { pub readonly low: F64, pub readonly high: F64, size: Size, row: Size }
-
-const bin_bytes = 32
 
 pub data Sample { number: F64, label: Size }
 
@@ -93,11 +90,6 @@ pub fn Histogram.new(limit: BinLimit, label_count: Size) -> Histogram {
 
 fn no_bins(limit: BinLimit) -> FixedList<Bin> {
   FixedList(limit + 1, Bin { low: 0.0, high: 0.0, size: 0, row: 0 })
-}
-
-// The size of a histogram's lists. They're made at full size, and never grow.
-pub fn histogram_bytes(limit: BinLimit, label_count: Size) -> i128 {
-  (i128(limit) + 1) * (bin_bytes + i128(label_count) * count_bytes)
 }
 
 pub fn Histogram.add(edit self, number: F64, label: Size) {

@@ -139,7 +139,7 @@ data Contents {
 
 fn Contents.read(save: [u8]) -> Contents fails BadSave {
   // Overflowing a leaf's charge would take billions of both fields and labels.
-  claim never panics except [tallies_bytes]
+  claim never panics except [leaf_charge]
   claim if succeeds { envelope.is_intact(save) }
   claim if succeeds { result.tree.leaves.all(leaf => not leaf.is_active()) }
   claim if succeeds {
@@ -181,7 +181,7 @@ fn Contents.read(save: [u8]) -> Contents fails BadSave {
 
 // Reads all but the tallies.
 fn Tree.restore_suspended(edit input: Reader) -> Tree fails BadSave {
-  claim never panics except [tallies_bytes]
+  claim never panics except [leaf_charge]
   claim if succeeds {
     result.leaves.all(
       leaf => not leaf.is_active()
@@ -192,7 +192,7 @@ fn Tree.restore_suspended(edit input: Reader) -> Tree fails BadSave {
 
   declared = Schema.restore(edit input)
   options = Options.restore(edit input)
-  leaf_bytes = tallies_bytes(declared, options.bins)
+  leaf_bytes = leaf_charge(declared, options.bins)
   check(leaf_bytes <= options.max_tally_bytes)
 
   examples = input.size(most: most_examples)

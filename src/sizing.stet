@@ -1,4 +1,5 @@
-// How much memory a leaf's tallies hold, and how much they're charged for.
+// How much memory a leaf's tallies hold. Only claims use this, to show that the charge in
+// charge.stet covers it.
 
 part of tallies
 
@@ -37,27 +38,4 @@ spec fn field_bytes(kind: Kind, labels: Int, bins: Int) -> Int {
     :numeric => 8 * ((bins + 1) * labels) + 32 * (bins + 1)
     :categorical(names) => 8 * (names.size * labels)
   }
-}
-
-// An allowance for a record and the headers of its lists.
-const overhead_bytes = 128
-
-// The most memory that one leaf's tallies take, however many examples they count. A save's active
-// leaves are checked against this, so if it changes, format 1 has to keep the old figure.
-// `more_categories` are counted as if they'd been added to the schema, in any of its fields.
-pub fn tallies_bytes(schema: Schema, bins: BinLimit, more_categories: Size = 0) -> i128 {
-  claim result > 0
-    and 4 * result >= 5 * (planned_bytes(schema, bins) + 8 * more_categories * schema.labels.size)
-
-  row_bytes = i128(schema.labels.size) * count_bytes
-  var bytes = overhead_bytes + row_bytes + i128(more_categories) * row_bytes
-  for field in schema.fields {
-    bytes += overhead_bytes + match field.kind {
-      :numeric => histogram_bytes(bins, schema.labels.size)
-      :categorical(categories) => i128(categories.size) * row_bytes
-    }
-  }
-
-  // The allocator rounds each list up to one of its own sizes, which adds as much as a quarter.
-  bytes + bytes / 4
 }

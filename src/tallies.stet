@@ -4,10 +4,10 @@ part choosing, justified, saved_tallies, sizing
 
 import ./contest { Winner, are_at_most, is_equal_to_best, winner_of }
 import ./count_table { CountTable, Entry, SavedTable, labels_in_order }
-import ./counts { count_bytes, labels_seen, zeros }
+import ./counts { labels_seen, zeros }
 import ./envelope { BadSave }
 import ./evidence { Bits, Evidence, Gain, Probability, bound, information_gain }
-import ./histogram { BinLimit, Histogram, Sample, SavedHistogram, count_at_most, histogram_bytes }
+import ./histogram { BinLimit, Histogram, Sample, SavedHistogram, count_at_most }
 import ./question { Question, Seen, Test, count_answering }
 import ./region { Region }
 import ./schema { Kind, Reading, Schema }

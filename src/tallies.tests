@@ -1,5 +1,6 @@
 import sim
 
+import ./charge { category_charge, leaf_charge }
 import ./schema { Field }
 
 const doubt = 1e-7
@@ -50,7 +51,7 @@ test "examples that no question divides never split" {
 
 fn names(count: Size) -> List<Text> { List.filled_by(count, n => "{n}") }
 
-test "tallies ask for the memory that they're charged for, and no more as they fill" {
+test "tallies at their widest come to about their charge, and ask for no more as they fill" {
   (bins, label_count, categories) = (each(2, 5, 32, 100), each(1, 3, 40), each(1, 300))
   fields: List<Field> = [Field.numeric("x"), Field.categorical("c", names(categories))]
   schema = Schema(fields, names(label_count))
@@ -63,7 +64,7 @@ test "tallies ask for the memory that they're charged for, and no more as they f
   tables = [(bins + 1) * label_count, categories * label_count]
   at_widest = asked + tables.sum(counts => 6 * counts - 32 * ((counts - 1) / 128))
   expect asked <= at_widest
-  spare = tallies_bytes(schema, BinLimit(bins)) - at_widest * 5 / 4
+  spare = leaf_charge(schema, BinLimit(bins)) - at_widest * 5 / 4
   expect 0 <= spare < 400
 
   edit tallies = made else panic("the tallies were made")
@@ -83,7 +84,7 @@ test "a copy of full tallies stays within what it's charged when it counts a new
     if edit copied is some(tallies) { tallies.add([:number(99.0)], 0) }
   })
 
-  expect asked * 5 / 4 <= tallies_bytes(schema, 32)
+  expect asked * 5 / 4 <= leaf_charge(schema, 32)
   expect original.counts == [32, 0] and copied?.counts == [33, 0]
 }
 
@@ -106,7 +107,7 @@ test "a copy stays within its charge as it fills, however full the tallies were"
     for example in examples[copied_at..] { tallies.add(example, 0) }
   })
 
-  expect asked * 5 / 4 <= tallies_bytes(schema, bins)
+  expect asked * 5 / 4 <= leaf_charge(schema, bins)
   expect original.counts.sum() == copied_at and copied?.counts.sum() == examples.size
 }
 
@@ -128,11 +129,12 @@ test "tallies that are given a category are those that had it from the start" {
 
 test "a category asks for just its row, and is charged as if it had been declared" {
   (count, label_count) = (each(1, 2, 126, 300), each(1, 3, 40))
-  var tallies = Tallies(shops(count, label_count), 4)
+  first = shops(count, label_count)
+  var tallies = Tallies(first, 4)
   for added in 1..=5 {
     // A row that starts a page needs its header too, and no list takes less than 16 bytes.
     expect sim.bytes_allocated(() => tallies.add_category(1)) <= 2 * label_count + 32 + 16
-    expect tallies_bytes(shops(count, label_count), 4, more_categories: added)
-      == tallies_bytes(shops(count + added, label_count), 4)
+    expect leaf_charge(first, 4) + added * category_charge(first)
+      == leaf_charge(shops(count + added, label_count), 4)
   }
 }
