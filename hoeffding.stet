@@ -9,7 +9,7 @@ import ./src/counts { zeros }
 import ./src/envelope
 import ./src/evidence
 import ./src/histogram
-import ./src/leaf { Leaf }
+import ./src/leaf { Leaf, add_category_to_all }
 import ./src/memory { chosen_if_active, cut_back, share_out }
 import ./src/prediction { prediction_from }
 import ./src/question { Seen }
@@ -198,7 +198,7 @@ fn Tree.absorb(edit self, place: Place, example: [Reading], label: Size) {
 // How an example with this label, which reached this leaf, leaves a tree that was `before`.
 spec fn Tree.has_learned(self, before: Tree, reached: Size, label: Size) -> Bool {
   others_are_unchanged = every at, leaf in before.leaves {
-    at == reached or (@leaves[at].votes == leaf.votes and @leaves[at].tallied == leaf.tallied)
+    at == reached or @leaves[at].has_counts_of(leaf)
   }
 
   (was, now) = (before.leaves[reached], @leaves[reached])
@@ -303,16 +303,10 @@ pub fn Tree.add_category(edit self, field: Str, category: Str) fails BadCategory
     }
   }
 
-  // Nothing that was learned is lost, except for the tallies that there's no longer room for.
-  claim @examples == old @examples and @correct == old @correct and @leaves.size == old @leaves.size
-  claim every at, leaf in @leaves {
-    was = (old @leaves)[at]
-    leaf.votes == was.votes
-      and leaf.tallied == was.tallied
-      and (not leaf.is_active() or (was.is_active() and identical(leaf.seen(), was.seen())))
-  }
+  claim @has_lost_only_tallies(old self)
 
-  // As many leaves stay active as there's room for, and they're the most promising.
+  // No leaf resumes. As many stay active as there's room for, and they're the most promising.
+  claim every at, leaf in @leaves { not leaf.is_active() or (old @leaves)[at].is_active() }
   claim @active_leaves() == min((old self).active_leaves(), @options.max_tally_bytes / @leaf_bytes)
   claim every kept, active in @leaves {
     every dropped, was in old @leaves {
@@ -334,20 +328,7 @@ pub fn Tree.add_category(edit self, field: Str, category: Str) fails BadCategory
 
   cut_back(edit @leaves, @options.max_tally_bytes / Positive(needed_bytes), @examples)
   @schema.add_category(at, category)
-  spec kept = @leaves
-  for position in 0..@leaves.size {
-    invariant @leaves.size == kept.size and every other, leaf in @leaves {
-      was = kept[other]
-      if other < position {
-        leaf.is_made_for(@schema, @options.bins) and leaf.has_learned_as(was)
-      } else {
-        identical(leaf, was)
-      }
-    }
-
-    @leaves[position].add_category(at)
-  }
-
+  add_category_to_all(edit @leaves, at)
   @leaf_bytes = Positive(needed_bytes)
 }
 
@@ -356,35 +337,39 @@ pub fn Tree.set_max_tally_bytes(edit self, bytes: Size) fails BudgetTooSmall {
   claim fails == (bytes < @leaf_bytes)
   claim if fails { identical(self, old self) }
   claim if succeeds { @options.max_tally_bytes == bytes and Tree.review called }
-
-  // Nothing that was learned is lost, except for the tallies of the leaves that end up suspended.
-  claim @examples == old @examples and @correct == old @correct and @leaves.size == old @leaves.size
-  claim every at, leaf in @leaves {
-    was = (old @leaves)[at]
-    leaf.votes == was.votes
-      and leaf.tallied == was.tallied
-      and (not leaf.is_active() or identical(leaf.seen(), was.seen()))
-  }
+  claim @has_lost_only_tallies(old self)
 
   if bytes < @leaf_bytes { fail BudgetTooSmall { needed_bytes: @leaf_bytes } }
   @review(bytes)
 }
 
+// Whether it has all that it had learned, except for the tallies of the leaves that are suspended.
+spec fn Tree.has_lost_only_tallies(self, before: Tree) -> Bool {
+  @examples == before.examples
+    and @correct == before.correct
+    and @leaves.size == before.leaves.size
+    and every at, leaf in @leaves { leaf.is_kept_from(before.leaves[at]) }
+}
+
 // Sets the memory budget, and gives it to the most promising leaves.
 fn Tree.review(edit self, budget: Size) {
   claim share_out.calls.size == 1
-
-  // As many leaves are active as the budget has room for, so long as any could split.
-  claim @active_leaves()
-    == if @node_count() + 2 > @options.max_nodes {
-      0
-    } else {
-      min(@leaves.size, budget / @leaf_bytes)
-    }
+  claim @options.max_tally_bytes == budget and @uses_all_its_room()
 
   share_out(edit @leaves, @capacity(budget), @schema, @options.bins, @examples)
   @options.max_tally_bytes = budget
   @next_review = @examples + review_period(@node_count())
+}
+
+// Whether as many leaves are active as the budget has room for, so long as any could split. This
+// checks `capacity`, so it mustn't call it.
+spec fn Tree.uses_all_its_room(self) -> Bool {
+  @active_leaves()
+    == if @node_count() + 2 > @options.max_nodes {
+      0
+    } else {
+      min(@leaves.size, @options.max_tally_bytes / @leaf_bytes)
+    }
 }
 
 // How many leaves may be active. Tallies only serve to choose a split, so a full tree needs none.

@@ -53,12 +53,15 @@ pub spec fn Leaf.is_made_for(self, schema: Schema, bins: BinLimit) -> Bool {
   if @tallies is some(tallies) { tallies.is_made_for(schema, bins) }
 }
 
-// Whether it has counted the same examples as another, in its votes and in any tallies.
-pub spec fn Leaf.has_learned_as(self, other: Leaf) -> Bool {
-  @votes == other.votes
-    and @tallied == other.tallied
-    and @is_active() == other.is_active()
-    and identical(@seen(), other.seen())
+// Whether it has the same votes as another, and as many examples have ended at it.
+pub spec fn Leaf.has_counts_of(self, other: Leaf) -> Bool {
+  @votes == other.votes and @tallied == other.tallied
+}
+
+// Whether it has learned just what it had before, apart from any tallies that it lost by being
+// suspended. So if it has resumed, its tallies are empty.
+pub spec fn Leaf.is_kept_from(self, before: Leaf) -> Bool {
+  @has_counts_of(before) and (not @is_active() or identical(@seen(), before.seen()))
 }
 
 pub spec fn Leaf.held_bytes(self) -> Int { @tallies?.held_bytes() else 0 }
@@ -73,6 +76,27 @@ pub fn Leaf.activate(edit self, schema: Schema, bins: BinLimit, now: Size) {
 
 pub fn Leaf.add_category(edit self, field: Size) {
   if edit @tallies is some(tallies) { tallies.add_category(field) }
+}
+
+// Gives a field one more category in all these leaves' tallies.
+pub fn add_category_to_all(edit leaves: [Leaf], field: Size) {
+  claim every at, leaf in leaves {
+    leaf.is_kept_from((old leaves)[at]) and leaf.is_active() == (old leaves)[at].is_active()
+  }
+
+  claim every before: Schema {
+    every after: Schema {
+      every bins: BinLimit {
+        every at, leaf in leaves {
+          if (old leaves)[at].is_made_for(before, bins) and after.has_one_more(before, field) {
+            leaf.is_made_for(after, bins)
+          }
+        }
+      }
+    }
+  }
+
+  for edit leaf in leaves { leaf.add_category(field) }
 }
 
 pub fn Leaf.tally(edit self, example: [Reading], label: Size) {

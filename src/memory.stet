@@ -29,16 +29,7 @@ pub fn share_out(edit leaves: [Leaf], capacity: Size, schema: Schema, bins: BinL
     }
   }
 
-  // Suspending a leaf costs it nothing but its tallies.
-  claim every at, leaf in leaves {
-    leaf.votes == (old leaves)[at].votes and leaf.tallied == (old leaves)[at].tallied
-  }
-
-  // A leaf that stays active keeps its tallies, and one that resumes starts with empty ones.
-  claim every at, leaf in leaves {
-    if leaf.is_active() { identical(leaf.seen(), (old leaves)[at].seen()) }
-  }
-
+  claim every at, leaf in leaves { leaf.is_kept_from((old leaves)[at]) }
   claim every at, leaf in leaves {
     if (old leaves)[at].is_made_for(schema, bins) { leaf.is_made_for(schema, bins) }
   }
@@ -73,9 +64,7 @@ pub fn cut_back(edit leaves: [Leaf], capacity: Size, now: Size) {
 
   claim every at, leaf in leaves {
     was = (old leaves)[at]
-    leaf.votes == was.votes
-      and leaf.tallied == was.tallied
-      and (not leaf.is_active() or identical(leaf, was))
+    leaf.has_counts_of(was) and (not leaf.is_active() or identical(leaf, was))
   }
 
   claim leaves.sum(leaf => leaf.tallied) == (old leaves).sum(leaf => leaf.tallied)
@@ -98,7 +87,7 @@ pub fn cut_back(edit leaves: [Leaf], capacity: Size, now: Size) {
     invariant leaves.size == old leaves.size and every other, leaf in leaves {
       was = (old leaves)[other]
       if other < at and not chosen[other] {
-        not leaf.is_active() and leaf.votes == was.votes and leaf.tallied == was.tallied
+        not leaf.is_active() and leaf.has_counts_of(was)
       } else {
         identical(leaf, was)
       }

@@ -63,15 +63,7 @@ pub fn Tree.restore(save: [u8], max_tally_bytes: Size? = none) -> Tree
     result.options.max_tally_bytes == budget and Tree.review called
   }
 
-  // As many leaves are active as the budget has room for, so long as any could split.
-  claim if succeeds {
-    result.active_leaves()
-      == if result.node_count() + 2 > result.options.max_nodes {
-        0
-      } else {
-        min(result.leaves.size, result.options.max_tally_bytes / result.leaf_bytes)
-      }
-  }
+  claim if succeeds { result.uses_all_its_room() }
 
   Contents { tree: suspended, weight, kept } = take Contents.read(save)
   var tree = suspended, are_active = kept.map(one => one is not none)
