@@ -69,32 +69,48 @@ pub fn cut_back(edit leaves: [Leaf], capacity: Size, now: Size) {
 
   claim leaves.sum(leaf => leaf.tallied) == (old leaves).sum(leaf => leaf.tallied)
 
-  // With no promise, a suspended leaf ranks below every active one.
-  standings = leaves.map(leaf => Standing {
-    promise: if leaf.is_active() { leaf.promise(now) } else { 0.0 },
-    is_active: leaf.is_active(),
-  })
-
-  chosen = most_promising(leaves.size, capacity, at => standings[at])
-  prove (every at, leaf in leaves {
-    if chosen[at] { leaf.is_active() }
-  })
-    or every at, leaf in leaves {
-      if leaf.is_active() { chosen[at] }
-    }
-
-  for at in 0..leaves.size {
-    invariant leaves.size == old leaves.size and every other, leaf in leaves {
-      was = (old leaves)[other]
-      if other < at and not chosen[other] {
-        not leaf.is_active() and leaf.has_counts_of(was)
-      } else {
-        identical(leaf, was)
+  active = active_positions(leaves)
+  chosen = most_promising(active.size, capacity, nth => standing_of(leaves[active[nth]], now))
+  prove every kept in 0..active.size {
+    every dropped in 0..active.size {
+      if chosen[kept] and not chosen[dropped] {
+        leaves[active[dropped]].promise(now) <= leaves[active[kept]].promise(now)
       }
     }
-
-    if not chosen[at] { leaves[at].suspend() }
   }
+
+  for nth, at in active {
+    invariant leaves.size == old leaves.size and every other, leaf in leaves {
+      was = (old leaves)[other]
+      leaf.has_counts_of(was) and (not leaf.is_active() or identical(leaf, was))
+    }
+
+    invariant leaves.count(leaf => leaf.is_active())
+      == active.size - nth + chosen[..nth].count(is_chosen => is_chosen)
+    invariant every place, position in active {
+      leaves[position].is_active() == (place >= nth or chosen[place])
+    }
+
+    if not chosen[nth] { leaves[at].suspend() }
+  }
+}
+
+fn active_positions(leaves: [Leaf]) -> List<Size> {
+  claim result.size == leaves.count(leaf => leaf.is_active())
+  claim every nth, at in result {
+    at < leaves.size and leaves[at].is_active() and every earlier in 0..nth { result[earlier] < at }
+  }
+
+  claim every at, leaf in leaves {
+    if leaf.is_active() { result.has(at) }
+  }
+
+  var positions = List<Size>()
+  for at, leaf in leaves {
+    if leaf.is_active() { positions.push(at) }
+  }
+
+  positions
 }
 
 // Which leaves a review would make active, if these were the ones that are active now.
@@ -107,7 +123,7 @@ pub fn chosen_if_active(
   claim result.size == leaves.size and result.count(is_chosen => is_chosen) <= capacity
 
   most_promising(leaves.size, capacity, at => Standing {
-    promise: leaves[at].promise(now),
+    ..standing_of(leaves[at], now),
     is_active: are_active[at],
   })
 }
@@ -132,25 +148,36 @@ spec fn may_be_preferred(kept: Standing, dropped: Standing) -> Bool {
   }
 }
 
-// The lowest comes first. Suspending a leaf throws its tallies away, so an active one's promise
-// counts double, and it wins a tie. Otherwise leaves of about equal promise could keep replacing
-// each other, and none would tally enough to split.
-fn Standing.sort_key(self, at: Int) -> (F64, Bool, F64, Int) {
-  weighted = if @is_active { 2.0 * @promise } else { @promise }
-
-  // The third part settles no real tie, but the prover doesn't know that doubling is exact.
-  (-weighted, not @is_active, -@promise, at)
+// Ranks are compared field by field, and the lowest is the first to be given memory.
+data Rank {
+  minus_weighted: F64,
+  is_suspended: Bool,
+  // This settles no real tie, but the prover doesn't know that doubling is exact.
+  minus_promise: F64,
+  at: Int,  // The leaf's position among those that are ranked.
 }
 
-proof fn keys_rank_by_preference(
+Rank is Ordered
+
+spec fn Rank.is_comparable(self) -> Bool {
+  not @minus_weighted.is_nan() and not @minus_promise.is_nan()
+}
+
+// Suspending a leaf throws its tallies away, so an active one's promise counts double, and it wins
+// a tie. Otherwise leaves of about equal promise could keep replacing each other, and none would
+// tally enough to split.
+fn Standing.rank(self, at: Int) -> Rank {
+  weighted = if @is_active { 2.0 * @promise } else { @promise }
+  Rank { minus_weighted: -weighted, is_suspended: not @is_active, minus_promise: -@promise, at }
+}
+
+proof fn ranks_follow_preference(
   first: Standing,
   first_at: Size,
   second: Standing,
   second_at: Size,
 ) {
-  claim if first.sort_key(first_at) <= second.sort_key(second_at) {
-    may_be_preferred(first, second)
-  }
+  claim if first.rank(first_at) <= second.rank(second_at) { may_be_preferred(first, second) }
 }
 
 fn most_promising(count: Size, capacity: Size, standing: pure fn(Size) -> Standing) -> List<Bool> {
@@ -166,38 +193,38 @@ fn most_promising(count: Size, capacity: Size, standing: pure fn(Size) -> Standi
 
   if count <= capacity { return List.filled(count, true) }
 
-  var ranking = List.filled_by(count, at => standing(at).sort_key(at))
+  var ranking = List.filled_by(count, at => standing(at).rank(at))
   spec unsorted = ranking
-  prove every entry in unsorted { not entry.0.is_nan() and not entry.2.is_nan() }
+  prove every rank in unsorted { rank.is_comparable() }
   ranking.sort()
-  prove ranking.all_distinct(entry => entry.3)
-  prove every entry in ranking {
-    0 <= entry.3 < count and identical(entry, standing(entry.3).sort_key(entry.3))
+  prove ranking.all_distinct(rank => rank.at)
+  prove every rank in ranking {
+    0 <= rank.at < count and identical(rank, standing(rank.at).rank(rank.at))
   }
 
-  prove every entry in ranking { not entry.0.is_nan() and not entry.2.is_nan() }
+  prove every rank in ranking { rank.is_comparable() }
   prove every j in 0..ranking.size {
     every i in 0..j { ranking[i] <= ranking[j] }
   }
 
   prove every j in 0..ranking.size {
     every i in 0..j {
-      may_be_preferred(standing(ranking[i].3), standing(ranking[j].3))
+      may_be_preferred(standing(ranking[i].at), standing(ranking[j].at))
     }
   } by {
-    keys_rank_by_preference(
-      standing(ranking[i].3),
-      ranking[i].3,
-      standing(ranking[j].3),
-      ranking[j].3,
+    ranks_follow_preference(
+      standing(ranking[i].at),
+      ranking[i].at,
+      standing(ranking[j].at),
+      ranking[j].at,
     )
   }
 
   var chosen = List.filled(count, false)
-  for rank in 0..capacity {
-    invariant every place, entry in ranking { chosen[entry.3] == (place < rank) }
+  for taken in 0..capacity {
+    invariant every place, rank in ranking { chosen[rank.at] == (place < taken) }
 
-    chosen[ranking[rank].3] = true
+    chosen[ranking[taken].at] = true
   }
 
   chosen
