@@ -137,7 +137,7 @@ pub fn Leaf.save(self, edit out: Writer) {
 }
 
 // Returns a suspended leaf.
-pub fn Leaf.restore(edit input: Reader, label_count: Size, now: Size) -> Leaf fails BadSave {
+pub fn Leaf.decode(edit input: Reader, label_count: Size, now: Size) -> Leaf fails BadSave {
   claim never panics
   claim if succeeds {
     not result.is_active() and result.votes.size == label_count and result.votes.sum() <= now
@@ -167,7 +167,7 @@ pub fn Leaf.could_have_tallied(self, counts: [Size], since: Size, now: Size) -> 
 }
 
 // Gives a restored leaf the tallies that it had.
-pub fn Leaf.resume(edit self, take tallies: Tallies, since: Size) {
+pub fn Leaf.put_back_tallies(edit self, take tallies: Tallies, since: Size) {
   @tallies = tallies
   @tallies_since = since
 }

@@ -54,7 +54,7 @@ pub spec fn SavedHistogram.samples(self) -> [Sample] {
 }
 
 // Refuses the bins unless they're in rising order, and have counted each label's total.
-pub fn SavedHistogram.read(edit input: Reader, limit: BinLimit, totals: [Size]) -> SavedHistogram
+pub fn SavedHistogram.decode(edit input: Reader, limit: BinLimit, totals: [Size]) -> SavedHistogram
     fails BadSave {
   from input
 
@@ -64,7 +64,7 @@ pub fn SavedHistogram.read(edit input: Reader, limit: BinLimit, totals: [Size]) 
 
   size = input.size(most: limit)
   edges = input.words(2 * size)
-  saved = SavedHistogram { limit, edges, rows: SavedTable.read(edit input, size, totals) }
+  saved = SavedHistogram { limit, edges, rows: SavedTable.decode(edit input, size, totals) }
   for bin in 0..size {
     (low, high, samples) = (saved.low(bin), saved.high(bin), saved.rows.row_total(bin))
     check(bin == 0 or saved.high(bin - 1) < low)
@@ -76,7 +76,7 @@ pub fn SavedHistogram.read(edit input: Reader, limit: BinLimit, totals: [Size]) 
   saved
 }
 
-pub fn Histogram.restore(saved: SavedHistogram) -> Histogram {
+pub fn Histogram.from_saved(saved: SavedHistogram) -> Histogram {
   proved require saved.rises(saved.rows.row_count)
 
   claim result.limit == saved.limit and result.rows.label_count == saved.rows.label_count
@@ -88,7 +88,7 @@ pub fn Histogram.restore(saved: SavedHistogram) -> Histogram {
     bins.insert(row, Bin { low: saved.low(row), high: saved.high(row), size, row })
   }
 
-  rows = CountTable.restore(saved.rows, saved.limit + 1)
+  rows = CountTable.from_saved(saved.rows, saved.limit + 1)
   proof saved.samples_are_counted(bins.items(), rows)
   Histogram {
     limit: saved.limit,

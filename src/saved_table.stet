@@ -29,7 +29,7 @@ pub spec fn SavedTable.adds_up_to(self, totals: [Size]) -> Bool {
 }
 
 // Refuses the rows unless each label's counts add up to its total.
-pub fn SavedTable.read(edit input: Reader, row_count: Size, totals: [Size]) -> SavedTable
+pub fn SavedTable.decode(edit input: Reader, row_count: Size, totals: [Size]) -> SavedTable
     fails BadSave {
   from input
 
@@ -77,7 +77,7 @@ pub fn SavedTable.row_total(self, row: Size) -> i128 {
 }
 
 // Any rows beyond the saved ones are empty.
-pub fn CountTable.restore(saved: SavedTable, row_count: Size) -> CountTable {
+pub fn CountTable.from_saved(saved: SavedTable, row_count: Size) -> CountTable {
   claim result.row_count == row_count and result.label_count == saved.label_count
   claim every row in 0..row_count {
     every label in 0..saved.label_count {

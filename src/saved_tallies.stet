@@ -41,7 +41,7 @@ spec fn SavedField.is_made_for(self, kind: Kind, bins: BinLimit) -> Bool {
   }
 }
 
-pub fn SavedTallies.read(bytes: [u8], schema: Schema, bins: BinLimit) -> SavedTallies
+pub fn SavedTallies.decode(bytes: [u8], schema: Schema, bins: BinLimit) -> SavedTallies
     fails BadSave {
   from bytes
 
@@ -58,8 +58,8 @@ pub fn SavedTallies.read(bytes: [u8], schema: Schema, bins: BinLimit) -> SavedTa
     }
 
     fields.push(match field.kind {
-      :numeric => :numeric(SavedHistogram.read(edit input, bins, counts))
-      :categorical(names) => :categorical(SavedTable.read(edit input, names.size, counts))
+      :numeric => :numeric(SavedHistogram.decode(edit input, bins, counts))
+      :categorical(names) => :categorical(SavedTable.decode(edit input, names.size, counts))
     })
   }
 
@@ -88,18 +88,18 @@ pub fn SavedTallies.check_within(self, region: Region) fails BadSave {
   }
 }
 
-pub fn Tallies.restore(saved: SavedTallies) -> Tallies {
+pub fn Tallies.from_saved(saved: SavedTallies) -> Tallies {
   claim every schema: Schema {
     every bins: BinLimit {
       if saved.is_made_for(schema, bins) { result.is_made_for(schema, bins) }
     }
   }
 
-  fields = List.filled_by(saved.fields.size, field => FieldTally.restore(saved, field))
+  fields = List.filled_by(saved.fields.size, field => FieldTally.from_saved(saved, field))
   Tallies { counts: saved.counts, fields, seen: proof_only(saved.examples()) }
 }
 
-fn FieldTally.restore(saved: SavedTallies, field: Size) -> FieldTally {
+fn FieldTally.from_saved(saved: SavedTallies, field: Size) -> FieldTally {
   require field < saved.fields.size
 
   claim result.counts_exactly(field, saved.examples(), saved.counts.size)
@@ -110,8 +110,8 @@ fn FieldTally.restore(saved: SavedTallies, field: Size) -> FieldTally {
 
   proof saved.examples_have_its_values(field)
   match saved.fields[field] {
-    :numeric(histogram) => :numeric(Histogram.restore(histogram))
-    :categorical(rows) => :categorical(CountTable.restore(rows, rows.row_count))
+    :numeric(histogram) => :numeric(Histogram.from_saved(histogram))
+    :categorical(rows) => :categorical(CountTable.from_saved(rows, rows.row_count))
   }
 }
 

@@ -10,6 +10,9 @@
 //
 // People keep their saves, so a change to any of these needs a new format, beside a reader for
 // this.
+//
+// Each part has a `save` that writes it, and a `decode` that reads and checks it. Tallies are
+// decoded where they lie, and `from_saved` then builds those that there's room for.
 
 part of hoeffding
 
@@ -65,7 +68,7 @@ pub fn Tree.restore(save: [u8], max_tally_bytes: Size? = none) -> Tree
 
   claim if succeeds { result.uses_all_its_room() }
 
-  Contents { tree: suspended, weight, kept } = take Contents.read(save)
+  Contents { tree: suspended, weight, kept } = take Contents.decode(save)
   var tree = suspended, are_active = kept.map(one => one is not none)
   if max_tally_bytes is some(budget) {
     if budget < tree.leaf_bytes { fail BudgetTooSmall { needed_bytes: tree.leaf_bytes } }
@@ -76,7 +79,7 @@ pub fn Tree.restore(save: [u8], max_tally_bytes: Size? = none) -> Tree
     are_active = chosen_if_active(tree.leaves, are_active, tree.capacity(budget), tree.examples)
   }
 
-  resume(edit tree.leaves, kept, are_active, tree.schema, tree.options.bins)
+  put_back_tallies(edit tree.leaves, kept, are_active, tree.schema, tree.options.bins)
 
   // One review does for a light save with a new budget too. The first of two would activate the
   // most promising leaves, which leaves their order as it was.
@@ -99,8 +102,13 @@ pub proof fn a_spoiled_save_is_refused(tree: Tree, spoiled: [u8], budget: Size?)
 }
 
 // Gives the chosen leaves their tallies back, if they had any.
-fn resume(edit leaves: [Leaf], kept: [Kept?], chosen: [Bool], schema: Schema, bins: BinLimit)
-    fails BadSave {
+fn put_back_tallies(
+  edit leaves: [Leaf],
+  kept: [Kept?],
+  chosen: [Bool],
+  schema: Schema,
+  bins: BinLimit,
+) fails BadSave {
   require leaves.size == kept.size == chosen.size
   proved require leaves.all(leaf => not leaf.is_active())
 
@@ -114,7 +122,10 @@ fn resume(edit leaves: [Leaf], kept: [Kept?], chosen: [Bool], schema: Schema, bi
 
   for at, entry in kept {
     if chosen[at] and entry is some(one) {
-      leaves[at].resume(Tallies.restore(SavedTallies.read(one.bytes, schema, bins)), one.since)
+      leaves[at].put_back_tallies(
+        Tallies.from_saved(SavedTallies.decode(one.bytes, schema, bins)),
+        one.since,
+      )
     }
   }
 }
@@ -129,7 +140,7 @@ data Contents {
   kept: List<Kept?>,  // One for each leaf.
 }
 
-fn Contents.read(save: [u8]) -> Contents fails BadSave {
+fn Contents.decode(save: [u8]) -> Contents fails BadSave {
   // Overflowing a leaf's charge would take billions of both fields and labels.
   claim never panics except [leaf_charge]
   claim if succeeds { envelope.is_intact(save) }
@@ -146,7 +157,7 @@ fn Contents.read(save: [u8]) -> Contents fails BadSave {
   }
 
   var input = Reader { rest: envelope.body_of(save) }
-  tree = Tree.restore_suspended(edit input)
+  tree = Tree.decode_suspended(edit input)
   weight = Weight.all.get(input.size()) else fail :damaged
 
   // A tree always has as many active leaves as its last review found room for.
@@ -163,7 +174,7 @@ fn Contents.read(save: [u8]) -> Contents fails BadSave {
   check(input.rest.is_empty())
   check_paths(tree.shape, tree.schema, (at, region) => {
     one = kept[at] else return
-    saved = SavedTallies.read(one.bytes, tree.schema, tree.options.bins)
+    saved = SavedTallies.decode(one.bytes, tree.schema, tree.options.bins)
     check(tree.leaves[at].could_have_tallied(saved.counts, one.since, tree.examples))
     saved.check_within(region)
   })
@@ -171,8 +182,8 @@ fn Contents.read(save: [u8]) -> Contents fails BadSave {
   Contents { tree, weight, kept }
 }
 
-// Reads all but the tallies.
-fn Tree.restore_suspended(edit input: Reader) -> Tree fails BadSave {
+// Decodes all but the tallies.
+fn Tree.decode_suspended(edit input: Reader) -> Tree fails BadSave {
   claim never panics except [leaf_charge]
   claim if succeeds {
     result.leaves.all(
@@ -182,8 +193,8 @@ fn Tree.restore_suspended(edit input: Reader) -> Tree fails BadSave {
     )
   }
 
-  declared = Schema.restore(edit input)
-  options = Options.restore(edit input)
+  declared = Schema.decode(edit input)
+  options = Options.decode(edit input)
   leaf_bytes = leaf_charge(declared, options.bins)
   check(leaf_bytes <= options.max_tally_bytes)
 
@@ -192,7 +203,7 @@ fn Tree.restore_suspended(edit input: Reader) -> Tree fails BadSave {
   retired = input.size()
   next_review = input.size()
 
-  branches = Shape.restore(edit input, options.max_nodes)
+  branches = Shape.decode(edit input, options.max_nodes)
   check(examples < next_review <= examples + review_period(branches.nodes.size))
 
   var leaves = List<Leaf>()
@@ -204,7 +215,7 @@ fn Tree.restore_suspended(edit input: Reader) -> Tree fails BadSave {
         and leaf.votes.sum() <= examples
     )
 
-    leaves.push(Leaf.restore(edit input, declared.labels.size, examples))
+    leaves.push(Leaf.decode(edit input, declared.labels.size, examples))
   }
 
   check(counts_add_up(leaves, retired, examples))
@@ -244,7 +255,7 @@ fn Options.save(self, edit out: Writer) {
   out.counts([@check_every, @bins, @max_nodes, @max_tally_bytes])
 }
 
-fn Options.restore(edit input: Reader) -> Options fails BadSave {
+fn Options.decode(edit input: Reader) -> Options fails BadSave {
   doubt = Probability.of(input.number()) else fail :damaged
   tie_limit = Bits.of(input.number()) else fail :damaged
   check_every = Positive.of(input.size()) else fail :damaged

@@ -251,7 +251,7 @@ pub fn Schema.save(self, edit out: Writer) {
   out.names(@labels)
 }
 
-pub fn Schema.restore(edit input: Reader) -> Schema fails BadSave {
+pub fn Schema.decode(edit input: Reader) -> Schema fails BadSave {
   var fields = List<Field>()
   for _ in 0..input.size() {
     name = input.name()

@@ -77,7 +77,7 @@ pub fn Shape.save(self, edit out: Writer) {
   }
 }
 
-pub fn Shape.restore(edit input: Reader, max_nodes: Size) -> Shape fails BadSave {
+pub fn Shape.decode(edit input: Reader, max_nodes: Size) -> Shape fails BadSave {
   claim if succeeds {
     result.nodes.size <= max_nodes and result.nodes.size % 2 == 1
   }
@@ -87,7 +87,7 @@ pub fn Shape.restore(edit input: Reader, max_nodes: Size) -> Shape fails BadSave
 
   var nodes = List<Node>()
   for at in 0..size {
-    node = restore_node(edit input)
+    node = decode_node(edit input)
     if node is :branch(_, yes, no) { check(at < yes < no < size) }
     nodes.push(node)
   }
@@ -95,7 +95,7 @@ pub fn Shape.restore(edit input: Reader, max_nodes: Size) -> Shape fails BadSave
   Shape { nodes }
 }
 
-fn restore_node(edit input: Reader) -> Node fails BadSave {
+fn decode_node(edit input: Reader) -> Node fails BadSave {
   test: Test = match input.size() {
     shape.leaf_tag => return :leaf(input.size())
     shape.cut_tag => :at_most(input.number())
