@@ -71,7 +71,7 @@ fn Tallies.question_at(self, field: Size, at: Size) -> (Question, List<Size>) {
     invariant match @fields[field] {
       :numeric(histogram) => histogram.counts_bins(next, yes)
       :categorical(rows) => next == 0
-        or every label, count in yes { count == rows.count(next - 1, label) }
+        or every label, count in yes { count == rows.cell(next - 1, label) }
     }
 
     @fields[field].count_next(next, edit yes)

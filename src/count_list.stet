@@ -14,10 +14,10 @@ pub type CountList { pub readonly size: Size, pages: List<Page> }
   claim @size <= page_size * @pages.size < @size + page_size
   claim every at, page in @pages { page.size() == min(page_size, @size - at * page_size) }
 
-pub spec fn CountList.count(self, at: Int) -> Int {
+pub spec fn CountList.cell(self, at: Int) -> Int {
   opaque
 
-  @pages.get(at / page_size)?.count(at % page_size) else 0
+  @pages.get(at / page_size)?.cell(at % page_size) else 0
 }
 
 pub spec fn CountList.held_bytes(self) -> Int {
@@ -33,7 +33,7 @@ pub spec fn CountList.held_bytes(self) -> Int {
 }
 
 pub fn CountList.new(size: Size) -> CountList {
-  claim result.size == size and every at in 0..size { result.count(at) == 0 }
+  claim result.size == size and every at in 0..size { result.cell(at) == 0 }
 
   var list = CountList { size: 0, pages: [] }
   list.grow_by(size)
@@ -41,19 +41,19 @@ pub fn CountList.new(size: Size) -> CountList {
 }
 
 pub inline fn CountList.get(self, at: Int) -> Size {
-  claim 0 <= at < @size and result == @count(at)
+  claim 0 <= at < @size and result == @cell(at)
 
   @pages[at >> page_bits].get(at & (page_size - 1))
 }
 
 // Fills `counts` with those that begin at `start`.
 pub inline fn CountList.copy_to(self, start: Int, edit counts: [Size]) {
-  claim every at, count in counts { count == @count(start + at) }
+  claim every at, count in counts { count == @cell(start + at) }
 
   var done = 0
   loop {
     // The counts before `done` are copied, and each pass takes what one page has of the rest.
-    invariant 0 <= done <= counts.size and every at in 0..done { counts[at] == @count(start + at) }
+    invariant 0 <= done <= counts.size and every at in 0..done { counts[at] == @cell(start + at) }
     decreases counts.size - done
 
     (page, first) = ((start + done) >> page_bits, (start + done) & (page_size - 1))
@@ -67,7 +67,7 @@ pub inline fn CountList.copy_to(self, start: Int, edit counts: [Size]) {
 pub inline fn CountList.add(edit self, at: Int, more: Int) {
   claim 0 <= at < @size == old @size
   claim every other in 0..@size {
-    @count(other) == (old self).count(other) + if other == at { more } else { 0 }
+    @cell(other) == (old self).cell(other) + if other == at { more } else { 0 }
   }
 
   @pages[at >> page_bits].add(at & (page_size - 1), more)
@@ -77,7 +77,7 @@ pub inline fn CountList.add(edit self, at: Int, more: Int) {
 pub fn CountList.grow_by(edit self, more: Size) {
   claim @size == old @size + more
   claim every at in 0..@size {
-    @count(at) == if at < old @size { (old self).count(at) } else { 0 }
+    @cell(at) == if at < old @size { (old self).cell(at) } else { 0 }
   }
 
   end = @size + more

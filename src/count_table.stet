@@ -1,4 +1,7 @@
 // Rows of counts by label, in one list that has no spare room.
+//
+// In this module and those that it stores counts in, code reads one with `get`, and claims name it
+// with `cell`.
 
 part saved_table
 
@@ -13,16 +16,16 @@ pub type CountTable {
 }
   claim @cells.size == @row_count * @label_count
 
-pub spec fn CountTable.count(self, row: Int, label: Int) -> Int {
+pub spec fn CountTable.cell(self, row: Int, label: Int) -> Int {
   opaque
 
-  @cells.count(row * @label_count + label)
+  @cells.cell(row * @label_count + label)
 }
 
 pub fn CountTable.new(row_count: Size, label_count: Size) -> CountTable {
   claim result.row_count == row_count and result.label_count == label_count
   claim every row in 0..row_count {
-    every label in 0..label_count { result.count(row, label) == 0 }
+    every label in 0..label_count { result.cell(row, label) == 0 }
   }
 
   CountTable { row_count, label_count, cells: CountList(row_count * label_count) }
@@ -31,7 +34,7 @@ pub fn CountTable.new(row_count: Size, label_count: Size) -> CountTable {
 pub inline fn CountTable.copy_row(self, row: Size, edit counts: [Size]) {
   require counts.size == @label_count
 
-  claim every label, count in counts { count == @count(row, label) }
+  claim every label, count in counts { count == @cell(row, label) }
 
   @cells.copy_to(row * @label_count, edit counts)
 }
@@ -39,7 +42,7 @@ pub inline fn CountTable.copy_row(self, row: Size, edit counts: [Size]) {
 pub fn CountTable.add_row_to(self, row: Size, edit counts: [Size]) {
   require counts.size == @label_count
 
-  claim every label, count in counts { count == (old counts)[label] + @count(row, label) }
+  claim every label, count in counts { count == (old counts)[label] + @cell(row, label) }
 
   for label in 0..counts.size { counts[label] += @cells.get(row * @label_count + label) }
 }
@@ -51,7 +54,7 @@ pub inline fn CountTable.increment(edit self, at: Size, own: Size) {
   claim @row_count == old @row_count and @label_count == old @label_count
   claim every row in 0..@row_count {
     every label in 0..@label_count {
-      @count(row, label) == (old self).count(row, label) + Int(row == at and label == own)
+      @cell(row, label) == (old self).cell(row, label) + Int(row == at and label == own)
     }
   }
 
@@ -63,7 +66,7 @@ pub fn CountTable.add_row(edit self) {
   claim @row_count == old @row_count + 1 and @label_count == old @label_count
   claim every row in 0..@row_count {
     every label in 0..@label_count {
-      @count(row, label) == if row < old @row_count { (old self).count(row, label) } else { 0 }
+      @cell(row, label) == if row < old @row_count { (old self).cell(row, label) } else { 0 }
     }
   }
 
@@ -98,9 +101,9 @@ pub spec fn CountTable.has_moved(
 ) -> Bool {
   every row in 0..@row_count {
     every label in 0..@label_count {
-      moved = if label < labels { before.count(source, label) } else { 0 }
-      @count(row, label)
-        == before.count(row, label)
+      moved = if label < labels { before.cell(source, label) } else { 0 }
+      @cell(row, label)
+        == before.cell(row, label)
           + if row == target { moved } else if row == source { -moved } else { 0 }
     }
   }

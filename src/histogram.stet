@@ -54,7 +54,7 @@ spec fn counts_exactly(bins: [Bin], rows: CountTable, seen: [Sample]) -> Bool {
 
   are_counted = every bin in bins {
     every label in 0..rows.label_count {
-      rows.count(bin.row, label) == count_between(seen, bin.low, bin.high, label)
+      rows.cell(bin.row, label) == count_between(seen, bin.low, bin.high, label)
     }
   }
 
@@ -71,7 +71,7 @@ spec fn is_clear(bins: [Bin], at: Int, seen: [Sample]) -> Bool {
 
 spec fn is_free(row: Int, bins: [Bin], rows: CountTable) -> Bool {
   bins.all(bin => bin.row != row)
-    and every label in 0..rows.label_count { rows.count(row, label) == 0 }
+    and every label in 0..rows.label_count { rows.cell(row, label) == 0 }
 }
 
 spec fn count_between(seen: [Sample], low: F64, high: F64, label: Int) -> Int {

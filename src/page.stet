@@ -4,7 +4,7 @@
 pub type Page = short(List<u16>) | medium(List<u32>) | long(List<Size>)
 
 pub fn Page.new(size: Size) -> Page {
-  claim result.size() == size and every at in 0..size { result.count(at) == 0 }
+  claim result.size() == size and every at in 0..size { result.cell(at) == 0 }
 
   :short(List.filled(size, u16(0)))
 }
@@ -17,7 +17,7 @@ pub fn Page.size(self) -> Size {
   }
 }
 
-pub spec fn Page.count(self, at: Int) -> Int {
+pub spec fn Page.cell(self, at: Int) -> Int {
   opaque
 
   match self {
@@ -40,7 +40,7 @@ pub spec fn Page.held_bytes(self) -> Int {
 }
 
 pub inline fn Page.get(self, at: Int) -> Size {
-  claim result == @count(at)
+  claim result == @cell(at)
 
   match self {
     :short(cells) => cells[at]
@@ -51,7 +51,7 @@ pub inline fn Page.get(self, at: Int) -> Size {
 
 // Fills `counts` with those that begin at `start`.
 pub inline fn Page.copy_to(self, start: Int, edit counts: [Size]) {
-  claim every at, count in counts { count == @count(start + at) }
+  claim every at, count in counts { count == @cell(start + at) }
 
   for at in 0..counts.size { counts[at] = @get(start + at) }
 }
@@ -59,7 +59,7 @@ pub inline fn Page.copy_to(self, start: Int, edit counts: [Size]) {
 pub inline fn Page.add(edit self, at: Int, more: Int) {
   claim 0 <= at < @size() == (old self).size()
   claim every other in 0..@size() {
-    @count(other) == (old self).count(other) + if other == at { more } else { 0 }
+    @cell(other) == (old self).cell(other) + if other == at { more } else { 0 }
   }
 
   if edit self is :short(cells) and u16.of(cells[at] + more) is some(sum) {
@@ -73,7 +73,7 @@ pub inline fn Page.add(edit self, at: Int, more: Int) {
 fn Page.set(edit self, at: Int, count: Size) {
   claim @size() == (old self).size()
   claim every other in 0..@size() {
-    @count(other) == if other == at { count } else { (old self).count(other) }
+    @cell(other) == if other == at { count } else { (old self).cell(other) }
   }
 
   if self is :short(cells) and count > u16.max_value() {
@@ -95,7 +95,7 @@ fn Page.set(edit self, at: Int, count: Size) {
 pub fn Page.grow_by(edit self, more: Size) {
   claim @size() == (old self).size() + more
   claim every at in 0..@size() {
-    @count(at) == if at < (old self).size() { (old self).count(at) } else { 0 }
+    @cell(at) == if at < (old self).size() { (old self).cell(at) } else { 0 }
   }
 
   match edit self {

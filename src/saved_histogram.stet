@@ -25,19 +25,19 @@ pub type SavedHistogram {
 pub fn SavedHistogram.low(self, bin: Size) -> F64 {
   claim identical(result, @edge(2 * bin))
 
-  F64.from_bits(@edges.at(2 * bin))
+  F64.from_bits(@edges.get(2 * bin))
 }
 
 pub fn SavedHistogram.high(self, bin: Size) -> F64 {
   claim identical(result, @edge(2 * bin + 1))
 
-  F64.from_bits(@edges.at(2 * bin + 1))
+  F64.from_bits(@edges.get(2 * bin + 1))
 }
 
 pub spec fn SavedHistogram.edge(self, at: Int) -> F64 {
   opaque
 
-  F64.from_bits(@edges.value(at))
+  F64.from_bits(@edges.cell(at))
 }
 
 // Whether the first few bins are in rising order.
@@ -109,7 +109,7 @@ proof fn SavedHistogram.samples_are_counted(self, bins: [Bin], rows: CountTable)
   require bins.size == @rows.row_count <= rows.row_count and rows.label_count == @rows.label_count
   require @rises(bins.size) and @has_edges_of(bins)
   require every row in 0..bins.size {
-    every label in 0..rows.label_count { rows.count(row, label) == @rows.cell(row, label) }
+    every label in 0..rows.label_count { rows.cell(row, label) == @rows.cell(row, label) }
   }
 
   claim counts_exactly(bins, rows, @samples())

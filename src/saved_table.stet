@@ -15,7 +15,7 @@ pub spec fn SavedTable.cell(self, row: Int, label: Int) -> Int {
 
   claim result >= 0
 
-  @cells.value(row * @label_count + label)
+  @cells.cell(row * @label_count + label)
 }
 
 // A label's count in the first few rows.
@@ -43,7 +43,7 @@ pub fn SavedTable.decode(edit input: Reader, row_count: Size, totals: [Size]) ->
     for row in 0..row_count {
       invariant counted == saved.total(label, row) and 0 <= counted <= row * 0xffff_ffff_ffff_ffff
 
-      counted += saved.count(row, label)
+      counted += saved.get(row, label)
     }
 
     check(counted == total)
@@ -52,13 +52,13 @@ pub fn SavedTable.decode(edit input: Reader, row_count: Size, totals: [Size]) ->
   saved
 }
 
-fn SavedTable.count(self, row: Size, label: Size) -> u64 {
+fn SavedTable.get(self, row: Size, label: Size) -> u64 {
   require row < @row_count and label < @label_count
 
   claim never panics
   claim result == @cell(row, label)
 
-  @cells.at(row * @label_count + label)
+  @cells.get(row * @label_count + label)
 }
 
 pub fn SavedTable.row_total(self, row: Size) -> i128 {
@@ -70,7 +70,7 @@ pub fn SavedTable.row_total(self, row: Size) -> i128 {
   for label in 0..@label_count {
     invariant 0 <= total <= label * 0xffff_ffff_ffff_ffff
 
-    total += @count(row, label)
+    total += @get(row, label)
   }
 
   total
@@ -81,17 +81,17 @@ pub fn CountTable.from_saved(saved: SavedTable, row_count: Size) -> CountTable {
   claim result.row_count == row_count and result.label_count == saved.label_count
   claim every row in 0..row_count {
     every label in 0..saved.label_count {
-      result.count(row, label) == if row < saved.row_count { saved.cell(row, label) } else { 0 }
+      result.cell(row, label) == if row < saved.row_count { saved.cell(row, label) } else { 0 }
     }
   }
 
   var cells = CountList(row_count * saved.label_count)
   for at in 0..saved.cells.size() {
     invariant cells.size == row_count * saved.label_count and every other in 0..cells.size {
-      cells.count(other) == if other < at { saved.cells.value(other) } else { 0 }
+      cells.cell(other) == if other < at { saved.cells.cell(other) } else { 0 }
     }
 
-    count = Size(saved.cells.at(at))
+    count = Size(saved.cells.get(at))
     if count > 0 { cells.add(at, count) }
   }
 

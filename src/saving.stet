@@ -122,10 +122,8 @@ fn put_back_tallies(
 
   for at, entry in kept {
     if chosen[at] and entry is some(one) {
-      leaves[at].put_back_tallies(
-        Tallies.from_saved(SavedTallies.decode(one.bytes, schema, bins)),
-        one.since,
-      )
+      saved = SavedTallies.decode(one.bytes, schema, bins)
+      leaves[at].put_back_tallies(Tallies.from_saved(saved), one.since)
     }
   }
 }

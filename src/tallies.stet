@@ -43,7 +43,7 @@ spec fn FieldTally.counts_exactly(self, field: Size, seen: [Seen], label_count: 
       and has_rows_for(seen, field, rows.row_count)
       and every row in 0..rows.row_count {
         every label in 0..label_count {
-          rows.count(row, label)
+          rows.cell(row, label)
             == count_answering(seen, Question { field, test: :equals(row) }, true, label)
         }
       }

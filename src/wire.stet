@@ -95,16 +95,16 @@ pub fn Reader.words(edit self, count: i128) -> Words fails BadSave {
 
 pub fn Words.size(self) -> Size { @bytes.size / word_bytes }
 
-pub fn Words.at(self, position: Int) -> u64 {
+pub fn Words.get(self, position: Int) -> u64 {
   require 0 <= position < @size()
 
   claim never panics
-  claim result == @value(position)
+  claim result == @cell(position)
 
   @bytes.load_le64(position * word_bytes)
 }
 
-pub spec fn Words.value(self, position: Int) -> u64 {
+pub spec fn Words.cell(self, position: Int) -> u64 {
   opaque
 
   if 0 <= position < @size() { @bytes.load_le64(position * word_bytes) } else { 0 }
