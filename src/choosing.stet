@@ -39,6 +39,8 @@ fn Tallies.gains_about(self, field: Size) -> List<Gain?> {
   claim result.size == @fields[field].test_count()
   claim @has_gains(field, result)
 
+  // The list is filled in place. Pushing each gain took 2% more instructions with 5,000 categories,
+  // most of which have no gain to work out.
   var gains = List<Gain?>.filled(@fields[field].test_count(), none), yes = zeros(@counts.size)
   for at in 0..gains.size {
     invariant if @fields[field] is :numeric(histogram) { histogram.counts_bins(at, yes) }
@@ -100,7 +102,8 @@ fn FieldTally.test_at(self, at: Size) -> Test {
   }
 }
 
-// Turns the previous test's counts of the examples that pass into this one's.
+// Turns the previous test's counts of the examples that pass into this one's. It runs for every
+// question, and without `inline`, learning with 5,000 categories took 11% more instructions.
 inline fn FieldTally.count_next(self, at: Size, edit yes: [Size]) {
   match self {
     :numeric(histogram) => histogram.count_next(at, edit yes)

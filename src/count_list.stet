@@ -4,6 +4,11 @@
 // the allocator can seldom reuse what's freed for a list of another size. So the counts are in
 // pages of one size, which never move once they're full. A suspended leaf's bins are of other
 // sizes, and may lie idle. There's room for that, because a page takes much less than it's charged.
+//
+// Reading, copying and adding to counts are learning's inner loops, and a call would cost about as
+// much as the work. So those functions are inline, here and in page.stet and count_table.stet. The
+// compiler inlines some of them unasked, so taking it off one may show nothing. With it off all of
+// them, learning from ten fields took 5% more instructions.
 
 import ./page { Page }
 

@@ -31,6 +31,7 @@ pub fn CountTable.new(row_count: Size, label_count: Size) -> CountTable {
   CountTable { row_count, label_count, cells: CountList(row_count * label_count) }
 }
 
+// This is inline, down to the page, since each attempt to split copies every category's row.
 pub inline fn CountTable.copy_row(self, row: Size, edit counts: [Size]) {
   require counts.size == @label_count
 
@@ -47,6 +48,7 @@ pub fn CountTable.add_row_to(self, row: Size, edit counts: [Size]) {
   for label in 0..counts.size { counts[label] += @cells.get(row * @label_count + label) }
 }
 
+// This is inline, down to the page, since it runs for each field of each example.
 pub inline fn CountTable.increment(edit self, at: Size, own: Size) {
   require own < @label_count
 

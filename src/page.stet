@@ -1,5 +1,7 @@
 // A run of counts, each in as few bytes as the largest of them has needed. That's seldom more than
 // two, since a leaf with mixed labels usually splits long before a count reaches 65,536.
+//
+// The functions in learning's inner loops are inline, for speed, as count_list.stet explains.
 
 pub type Page = short(List<u16>) | medium(List<u32>) | long(List<Size>)
 

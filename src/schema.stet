@@ -206,6 +206,9 @@ pub fn Schema.read(self, values: [Value]) -> List<Reading> fails BadExample {
   }
 
   if values.size != @fields.size { fail :wrong_size(@fields.size, values.size) }
+
+  // This runs for every example, so the list gets its room all at once. With `List.filled_by`,
+  // learning from ten fields took 7% more instructions.
   var readings = List<Reading>()
   readings.reserve_exact(values.size)
   for at, value in values {
