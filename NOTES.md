@@ -28,9 +28,9 @@ None.
 ## Other rules that a user would notice
 - The first example can't be predicted, and counts as a miss in the accuracy.
 - Of labels with equal counts, the one that was declared first is predicted.
-- A call with several things wrong is refused for the first. An example's size comes before its fields,
-  in order, and its label is last. Bad declarations, additions and saves come before a budget that's too
-  small.
+- An example with several things wrong is refused for the first: its size, then each field in order,
+  and then its label.
+- Bad declarations, additions and saves are refused as such, even if the budget is too small as well.
 - If no other field divides a leaf's examples, the best question's rival is asking nothing. Two cuts of
   one field are never rivals, since neighbors always score about the same.
 - A tie splits even if no question gains anything, since two fields may only matter together.

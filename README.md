@@ -1,10 +1,11 @@
 # hoeffding
-A decision tree that learns to classify from a stream of labeled examples. It sees each one once and
-keeps none. Each leaf tallies how well every question would separate the labels, and splits when the
-Hoeffding bound shows a clear winner or a harmless tie (Domingos and Hulten, "Mining High-Speed Data
-Streams", 2000).
+This package learns a decision tree from a stream of labeled examples. It sees each example once and
+keeps none, so the stream can go on forever. At any time, you can ask it for a prediction, for rules
+that people can read, or for its accuracy so far. It never forgets, so it suits a stream whose pattern
+doesn't change. The method is from Domingos and Hulten, "Mining High-Speed Data Streams" (2000).
 
-Add this folder to your project with `stet add DIR you/hoeffding`, and then:
+Run `stet add DIR you/hoeffding` in your project, where DIR is this folder. Then put this in
+src/main.stet, and run it with `stet run src/main.stet`. It learns which days are good for sailing.
 
 ```stet
 import you/hoeffding { Field, Tree }
@@ -34,7 +35,65 @@ if wind > 25.5 then stay (7,312 of 7,312)
 accuracy 0.925
 sail
 ```
-demo/main.stet is a longer example, with noisy labels. `stet build demo/main.stet -o tmp/demo` builds it.
+demo/main.stet is a longer example, with noisy labels. In this folder, `stet run demo/main.stet` runs it.
+
+## How it learns
+The tree is made of yes-or-no questions, such as "is the wind at most 25.5?" or "is the sky clear?". An
+example follows its answers until it reaches a **leaf**, which counts the labels that it has seen and
+predicts the commonest. A new tree is a single leaf.
+
+A leaf also keeps **tallies**, which count its examples by label for each category and for each range,
+or bin, of a number. From them it scores how well each possible question would separate the labels. The
+Hoeffding **bound** says how much of the best question's lead could be chance. When the lead is more than
+that, or the bound is so small that a tie is harmless, the leaf **splits** into that question and two
+new leaves.
+
+Tallies take most of the memory, so they have a budget. A leaf that has them is **active**. When memory
+is short, some leaves are **suspended**: they lose their tallies and can't split, but still count labels
+and predict. From time to time, a **review** gives the memory to the leaves with the most **promise**,
+which is the share of the stream that splitting a leaf could put right.
+
+## What's proved
+The compiler proves these for every call that returns.
+
+- **A leaf never splits before its evidence passes the test.** Its tallies have to hold two different
+  labels, and its best question has to lead by more than the bound, unless the bound is below
+  `tie_limit`. It then asks the best question that its tallies can score, and neither side is empty.
+- **The accuracy is honest.** `learn` returns what `predict` would have returned just before, and counts
+  the example as correct exactly when that was its label.
+- **Each example is counted once,** in the leaf that its answers lead to, and in that leaf's tallies if
+  it's active. An example is refused exactly when it doesn't fit the declarations, and then nothing
+  changes.
+- **Both budgets hold.** The tree never has more than `max_nodes` nodes, and its active leaves are never
+  charged more than `max_tally_bytes`. The charge covers their counts and bins, and a review activates
+  as many leaves as fit while the tree can still grow.
+- **Adding a category changes no prediction** for an example that was accepted before. It loses nothing
+  but the tallies that no longer fit, and an addition that's refused changes nothing.
+- **A spoiled save is never restored,** whether it's cut short, added to or changed in any one byte.
+  Whatever the bytes, `restore` comes to an end. Checking them doesn't panic, unless they declare
+  billions of both fields and labels. A restored tree keeps all these rules, starting from the counts
+  in its save.
+
+`stet prove --list-claims` lists every claim, including those on when reviews happen and which leaves
+they prefer.
+
+## What's only tested
+- Tests check the formulas for a question's score and for the bound. They also compare the tree with a
+  plain one that keeps all its examples, to check that a leaf does split when it should, which bins it
+  merges, what it predicts and how much promise it has.
+- Tests check that the rules agree with the predictions, and that a printed rule reads back exactly.
+- Tests check that a save restores to the tree that was saved, within any budget that's given, and that
+  the first version's saves still do. They also check a save's size, and try forged saves whose branches
+  or counts contradict each other.
+- Tests check that an added category is learned as if it had been declared, and that a tree which is
+  short of memory keeps learning.
+- Scripts measure speed and real memory in a native process. Another target's allocator may differ. Only
+  one of the measured trees has counts above 65,535, and none has counts in the billions.
+- Tests check which declarations are refused, the reason that each refusal gives, and that no other work
+  panics. Scripts release this page's two programs, and one that makes every call.
+
+Indexes, overflow and the options' ranges are checked at run time, as is that no score or promise is a
+NaN.
 
 ## Calls
 | Call | What it does |
@@ -62,38 +121,51 @@ wasn't declared. If a category can be unknown, declare one for that. If a new on
 | `check_every` | 200 | How many examples a leaf tallies between attempts to split. |
 | `bins` | 32 | How many bins a leaf has for each numeric field, from 2 up. They follow the data, so you give no range. |
 | `max_nodes` | 10,000 | The node budget, for branches and leaves together. |
-| `max_tally_bytes` | 32 MiB | The memory budget for tallies, of which each active leaf is charged `leaf_bytes`. The nodes and the names are extra. |
+| `max_tally_bytes` | 32 MiB | The memory budget for tallies, as described below. |
 
-A question is "is this number at most t?" or "is this category c?", and is scored by its information
-gain. The bound is √(R² ln(1/δ) / 2n), where n is the examples in the leaf's tallies and R is log₂ of
+An option that's out of range is a panic, so check one from outside first, as with `Probability.of(x)`.
+Only the memory budget can be changed later.
+
+A question's score is its information gain, and its lead is over the best question about any other
+field. The bound is √(R² ln(1/δ) / 2n), where n is the examples in the leaf's tallies and R is log₂ of
 the number of labels among them.
 
-Of questions with equal gains, the first field's is asked, so declare the fields that you prefer
-first. Within a field, it's the lowest cut or the category that was declared first. A gain counts as
-equal to the highest if it's within a billionth of a bit of it.
+Of questions with equal gains, the first field's is asked, so declare the fields that you prefer first.
+Within a field, it's the lowest cut or the category that was declared first. A gain counts as equal to
+the highest if it's within a billionth of a bit of it.
 
-When memory is short, the leaves where a split could put the least of the stream right are
-suspended. That share is a leaf's promise. Suspended leaves lose their tallies, but still count labels
-and predict. One resumes if there's room, or in place of an active leaf with less than half its
-promise, so that leaves of about equal promise don't keep replacing each other. The tree never undoes
-a split or forgets, so it suits a stream whose pattern doesn't change.
+## The memory budget
+Each active leaf is charged `leaf_bytes`, which is the most that its tallies could take. A budget that
+can't hold one leaf is refused with `BudgetTooSmall`. The nodes and the names are outside the budget.
 
-Leave room for many leaves' tallies if you can. With room for very few, learning can stall, above all
-if `tie_limit` is 0.
+**A full budget usually takes much less memory than it allows,** because a count is charged for 8 bytes
+and takes only 2 until it, or one that's stored beside it, reaches 65,536. That slack is also what keeps
+the real memory within the budget as categories are added, since the allocator holds on to some of
+what's freed. So **the room for additions rests on most counts being below 65,536.**
 
-bench/main.stet times a stream with ten fields. Ten million examples took 10 s on one core, in 18 MB.
-A million took 4 s with 5,000 categories and 200 labels. Each split ranks all the leaves, so a tree
-that's far beyond the default `max_nodes` learns more slowly.
+The leaves are reviewed after each split and each change of budget, and otherwise every 1,000 examples,
+or twice the node count if that's more. The least promising are suspended first. A suspended leaf
+resumes if there's room, or in place of an active leaf with less than half its promise, so that leaves
+of about equal promise don't keep replacing each other. Once the node budget has no room for a split,
+the tree is **full**, and every leaf is suspended.
+
+Leave room for many leaves' tallies if you can. With room for very few, learning can stall, above all if
+`tie_limit` is 0, since a noisy leaf may then keep its memory for good.
 
 ## Limits
-- A timestamp that's declared first can win every tie and stop all learning, so declare it last or
-  leave it out.
-- Noise can fill the node budget for good, and a full tree never learns to tell an added category
-  apart, so start with a lower `tie_limit` or a larger `max_nodes`, or make a new tree once it's full.
+- A timestamp that's declared first can win every tie and stop all learning, so declare it last or leave
+  it out.
+- Unless `tie_limit` is 0, noise can fill the node budget for good, and a full tree never learns to tell
+  an added category apart. So start with a lower `tie_limit` or a larger `max_nodes`, or make a new tree
+  once it's full.
 - A categorical field that decides among many labels is learned very slowly, one category at a time, so
   raise `tie_limit`, as to 0.5, though noise then fills the tree sooner.
 - When memory is short, a category whose examples come in one burst may never be learned, so raise the
   memory budget or mix its examples in with the others.
+
+bench/main.stet times a stream with ten fields. Ten million examples took 10 s on one core, in 18 MB. A
+million took 4 s with 5,000 categories and 200 labels. Each split ranks all the leaves, so a tree that's
+far beyond the default `max_nodes` learns more slowly.
 
 ## Adding a category
 After the loop in the first example:
@@ -114,9 +186,9 @@ Names are compared exactly. Labels and fields can't be added. Saves have the add
 for them if you check a restored tree's `fields()`.
 
 **Each category raises `leaf_bytes`,** by 10 bytes for each label. If the active leaves then don't all
-fit the memory budget, the least promising are suspended, and lose their evidence for a split. To
-prevent that, raise the budget first, to cover `leaf_count()` leaves at the new size. The tallies' real
-memory stays within the budget during and after an addition.
+fit the memory budget, as few as need be are suspended, from the least promising, and lose their
+evidence for a split. To prevent that, raise the budget first, to cover `leaf_count()` leaves at the new
+size. An addition resumes no leaf, and leaves the next review when it was due.
 
 | `add_category` fails with | If |
 |-|-|
@@ -125,7 +197,7 @@ memory stays within the budget during and after an addition.
 | `BadCategory.repeated_category` | The field already has that category. |
 | `BudgetTooSmall` | The budget would have no room for even one leaf's tallies, even if the tree is full and has none. |
 
-## Saving and resuming
+## Saving and restoring
 Each run of this program carries on from where the last one stopped. It's demo/resume.stet. It uses a
 file, so run `stet needs --fix` in your project to allow that.
 
@@ -168,14 +240,14 @@ learning, but the evidence for a split starts from nothing. It isn't anonymous e
 example's own number, and each leaf has a hash of one example's values, which can be worked back if
 there are few fields.
 
-A light save's size depends only on the nodes and the declarations. A full one adds at most
-`leaf_bytes` for each active leaf. The same calls give the same bytes on any machine, and later
-versions will go on reading them. src/saving.stet describes the format.
+A light save's size depends only on the nodes and the declarations. A full one adds at most `leaf_bytes`
+for each active leaf. The same calls give the same bytes on any machine, and later versions will go on
+reading them. src/saving.stet describes the format.
 
 **With a budget,** `restore` acts as if you'd then called `set_max_tally_bytes`, which prompts a review
 and may fail with `BudgetTooSmall`. The tallies never take more than that budget, even while it
-restores. Without one, the save's own budget applies, however large. So give one if you don't trust
-the bytes.
+restores. Without one, the save's own budget applies, however large, so **a forged save can use up all
+the memory and end the program.** Give a budget if you don't trust the bytes.
 
 | `restore` fails with `BadSave` | If |
 |-|-|
@@ -185,99 +257,6 @@ the bytes.
 
 The check for damage is a CRC-32. It catches accidents, but doesn't show who wrote a save.
 
-## What's proved
-These hold for every call that returns. That no call panics is only tested, except where it says so.
-
-**Splits**
-- A leaf splits only if its tallies hold two different labels, and its best question leads by more
-  than the bound or the bound is below the tie limit.
-- A split asks the best question for the examples in the leaf's tallies, out of every category and every
-  cut between two bins. Of those within a billionth of a bit of the highest gain, it asks the earliest.
-  Its lead is over the best question about any other field. The formulas for a gain and for the bound
-  are only tested.
-- A split divides those examples between two new leaves. Each is counted on the side that its answer
-  leads to, and neither side is empty.
-
-**Examples**
-- `learn` accepts an example exactly when its values and label fit the declarations. A refused
-  example changes nothing.
-- `learn` returns just what `predict` would have returned before it, and counts the example as correct
-  exactly when that was its label. That `predict` gives the commonest label of the right leaf is only
-  tested.
-- An example that's learned follows its answers from the root to one leaf, which counts it under its own
-  label. No other leaf's label counts change. The examples counted by all leaves, past and present, add
-  up to `examples`.
-- If that leaf is active, the example also goes into its tally for every field, once, and into no
-  other leaf's. The counts are exact for each category and at each cut, however the bins have merged.
-  A leaf only loses its tallies when it splits, or a review or an added category suspends it.
-
-**Budgets**
-- The tree never has more than `max_nodes` nodes.
-- The active leaves, at `leaf_bytes` each, never exceed `max_tally_bytes`. `leaf_bytes` covers a leaf's
-  counts and bins, at up to 8 and 32 bytes each, with a quarter added for the allocator. That it isn't far too
-  high, which would suspend leaves and refuse additions for nothing, is only tested. So is the memory
-  that a real process takes.
-- Each active leaf has room for just the `bins` that you asked for. No option changes, unless you
-  call `set_max_tally_bytes`, and that loses nothing but the tallies of the leaves that it suspends.
-- The leaves are reviewed after each split and change of budget, and at least every 1,000 examples,
-  or twice the node count if that's more. A review activates as many as the budget has room for, or
-  none if the tree is full. It frees memory before it takes more.
-- A review leaves no leaf suspended that has more than twice the promise of an active one, and an
-  active leaf never loses its tallies to a suspended one that has at most twice its own. Of two leaves
-  that were both active, or both suspended, the less promising is never preferred. Working out a
-  leaf's promise is only tested.
-
-**Added categories**
-- An addition succeeds exactly when the field is categorical, lacks that category, and the new
-  `leaf_bytes` is within the budget. One that's refused changes nothing.
-- The category goes last in that field, and no other declaration changes. No other call changes any.
-- Every example that was accepted before still is, and gets the same prediction.
-- The branches, the label counts, the accuracy and the time of the next review all stay. A leaf that
-  stays active has the same examples in its tallies, and all of the above holds of its later calls.
-- No leaf resumes. As many stay active as the budget has room for, and none is suspended in favor of a
-  less promising one. Memory is freed before more is taken.
-
-**Restored trees**
-- Whatever the bytes, `restore` comes to an end. Reading and checking them doesn't panic, unless working
-  out `leaf_bytes` overflows, which would take billions of both fields and labels. That building the tree
-  afterward doesn't panic is only tested, and **if you give no budget, a forged save can use up all the
-  memory and end the program.**
-- Any tree that it returns is within both budgets, its leaves' examples add up to `examples`, and all
-  of the above holds of its later calls. A save has counts and not examples, so where a rule speaks of
-  the examples in a leaf's tallies, it holds for some set of examples with just the saved counts.
-- The tree has the memory budget that you gave, if you gave one, and has then been reviewed. It has as
-  many active leaves as its budget has room for, or none if it's full.
-- A save that's cut short, has anything after its end, or has any one byte changed is never restored.
-
-## What's only tested
-- That a save restores at all, and to the tree that was saved: a full one changes no later answer, and a
-  light one predicts the same. Restored trees are compared with the plain tree, and with one that's never
-  saved.
-- That restoring with a budget is the same as restoring and then changing it, and keeps within the
-  budget all the way. Also the size of a save, and that today's saves still read.
-- Which reason a bad save is given, and that a forged one is refused if its branches or counts
-  contradict each other. Those checks run on every call.
-- That a tree which is given a category goes on as one that declared it, with the same `leaf_bytes`,
-  rules and saves, so long as memory isn't short. If it is, the tree is compared with the plain tree.
-  Also which `BadCategory` a refusal gives.
-- That gains which are equal on paper come out within a billionth of a bit of each other.
-- That a leaf does split when it should, which bins are merged, what a leaf predicts and how promising
-  it is. Each is compared with a plain tree that keeps all its examples, with from 2 to 50 bins.
-- That a leaf's promise covers what splitting could gain, and leaves out noise among identical examples.
-- That a tree which is short of memory keeps learning when its examples come in batches.
-- The gain, against the fall in entropy, and the bound, against Hoeffding's inequality.
-- That the tallies' real memory is within the budget, in a copy of a tree too. A test counts what
-  they ask the heap for, test/memory.sh measures a native process, and test/additions.sh measures the
-  peak as categories are added to trees of many shapes. Another target's allocator may differ. Small
-  counts take less than they're charged, which leaves room for the memory that the allocator keeps.
-  Only one of the trees that are measured has counts above 65,535, and none has counts in the billions.
-- That the rules agree with the predictions, and that a printed rule reads back exactly.
-- That many categories and labels are quick to learn. test/many_labels.sh times them.
-- That a program which adds the package can be released. Scripts in test/ release the examples above,
-  and a program that makes every call. slow/release_each_call.sh releases one for each call alone.
-- Which declarations are refused, and which reason a refusal gives.
-
-## What's checked at run time
-Indexes, overflow and the options' ranges are checked on every call, as is that no gain or promise is
-a NaN. An option that's out of range is a panic, so check one from outside first, as with
-`Probability.of(x)`.
+## Working on the package
+AGENTS.md says what goes in each folder, and NOTES.md has the rules that a change has to keep. To check
+a change, run `stet prove --thorough`, and then `stet test --thorough --scripts`.

@@ -1,9 +1,9 @@
 #!/bin/sh
-# README.md's example of saving and resuming can be released, and carries on from its last run.
+# README.md's example of saving and restoring can be released, and carries on from its last run.
 
 . test/callers/project.sh
 
-readme_block stet '## Saving and resuming' > src/main.stet
+readme_block stet '## Saving and restoring' > src/main.stet
 stet needs --fix
 stet release
 echo '8492 of 10000 predicted' | expect_output
