@@ -94,6 +94,8 @@ pub fn check_paths(shape: Shape, schema: Schema, check_leaf: fn(Size, Region) fa
   var is_placed = List.filled(shape.leaf_count(), false)
   while steps.pop() is some(step) {
     invariant region.is_made_for(schema) and steps.all(one => one.is_within(region, shape))
+
+    // There's a mark for each node, and for each leaf's number.
     invariant is_reached.size == shape.nodes.size and is_placed.size == shape.leaf_count()
     decreases 3 * is_reached.count(is_marked => not is_marked) + steps.size
 
